@@ -1,0 +1,60 @@
+// The staggered grid. Rows and columns count from 1 at the top left, as seen from above, and even
+// rows sit half a pitch to the right, so each spot has six neighbors.
+
+pub const max_coordinate = 999
+
+pub type Coordinate = Int where 1 <= it <= max_coordinate
+
+// Spots sort in reading order.
+pub data Spot { row: Coordinate, column: Coordinate }
+
+pub Spot is Ordered
+
+pub Spot is Shown {
+  fn text(self) -> Text { "r{@row}c{@column}" }
+}
+
+// These go clockwise. `halves` is the move to the right, in half pitches.
+pub table Direction | rows: Int | halves: Int {
+  east              | 0         | 2
+  south_east        | 1         | 1
+  south_west        | 1         | -1
+  west              | 0         | -2
+  north_west        | -1        | -1
+  north_east        | -1        | 1
+}
+
+pub fn Spot.at(row: Int, column: Int) -> Spot? {
+  Spot { row: try Coordinate.of(row), column: try Coordinate.of(column) }
+}
+
+// How far a spot's center is from the grid's left edge, in half pitches.
+pub fn Spot.across(self) -> Int { 2 * @column - @row % 2 }
+
+// The spot that covers the half pitch to the left of `across`.
+pub fn Spot.covering(row: Int, across: Int) -> Spot? {
+  Spot.at(row, (across + row.floor_mod(2)).floor_div(2))
+}
+
+pub fn Spot.neighbor(self, direction: Direction) -> Spot? {
+  Spot.covering(@row + direction.rows, @across() + direction.halves)
+}
+
+// The rectangle of spots that has these two corners.
+pub data Block { from: Spot, to: Spot }
+
+pub fn Block.has(self, spot: Spot) -> Bool {
+  min(@from.row, @to.row) <= spot.row <= max(@from.row, @to.row)
+    and min(@from.column, @to.column) <= spot.column <= max(@from.column, @to.column)
+}
+
+pub fn Block.spots(self) -> List<Spot> {
+  var spots = List<Spot>()
+  for row in min(@from.row, @to.row)..=max(@from.row, @to.row) {
+    for column in min(@from.column, @to.column)..=max(@from.column, @to.column) {
+      spots.push(Spot { row, column })
+    }
+  }
+
+  spots
+}
