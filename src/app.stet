@@ -13,6 +13,8 @@ pub type Action =
   | place(Orientation)
   | flip
   | remove
+  | paint
+  | erase
   | undo
   | redo
 
@@ -23,6 +25,8 @@ pub type App {
   pub readonly side: Side = :top,
   // The corner of the marked block that's opposite the cursor.
   pub readonly mark: Spot? = none,
+  // While the pen is down, moving the cursor draws on the plate that's under it.
+  pub readonly is_pen_down: Bool = false,
   pub notice: Text = "",
   past: List<Frozen<Layout>> = [],
   future: List<Frozen<Layout>> = [],
@@ -35,6 +39,10 @@ pub fn App.selection(self) -> Block { Block { from: @mark else @cursor, to: @cur
 
 pub fn App.act(edit self, action: Action) {
   @notice.clear()
+  was_pen_down = @is_pen_down
+  if action is not :step(_) | :up | :down { @is_pen_down = false }
+
+  side = @side
   match action {
     :step(direction) => @move_to(@cursor.neighbor(direction))
     :up => @move_to(Spot.at(@cursor.row - 1, @cursor.column))
@@ -47,12 +55,33 @@ pub fn App.act(edit self, action: Action) {
     }
     :flip => @change_selection((edit draft, spots) => draft.flip_cells(spots))
     :remove => @change_selection((edit draft, spots) => draft.remove_cells(spots))
+    :paint => if not was_pen_down { @paint() }
+    :erase => @change_selection((edit draft, spots) => draft.erase_metal(side, spots))
     :undo => @undo()
     :redo => @redo()
   }
 }
 
-fn App.move_to(edit self, target: Spot?) { @cursor = target else return }
+fn App.move_to(edit self, target: Spot?) {
+  next = target else return
+  if @is_pen_down {
+    var draft = @layout.value
+    draft.extend_plate(@side, @cursor, next)
+    @commit(draft)
+  }
+
+  @cursor = next
+}
+
+// Lays a plate over the marked block. With no block, it puts the pen down, on a new plate if the
+// spot is bare.
+fn App.paint(edit self) {
+  side = @side
+  @is_pen_down = @mark is none
+  if @mark is not none or @layout.plate_at(side, @cursor) is none {
+    @change_selection((edit draft, spots) => draft.lay_plate(side, spots))
+  }
+}
 
 fn App.change_selection(edit self, change: fn(edit Layout, [Spot])) {
   var draft = @layout.value

@@ -3,7 +3,7 @@
 import extra/tui { Frame, Style }
 import ./app { App }
 import ./grid { Spot, max_coordinate }
-import ./layout { Side }
+import ./layout { PlateId, Side }
 
 // A brick's size in characters, including one wall each way.
 const half_width = 3
@@ -44,6 +44,7 @@ fn Window.y(self, row: Int) -> Int { top_margin + brick_height * (row - @first.r
 pub fn draw(edit frame: Frame, state: App, side: Side) {
   window = Window.around(state.cursor, state.layout.extent(), frame)
   draw_rulers(edit frame, window)
+  draw_walls(edit frame, window, state, side)
   for spot in (grid.Block { from: window.first, to: window.last }).spots() {
     draw_spot(edit frame, window, state, side, spot)
   }
@@ -58,6 +59,44 @@ fn draw_rulers(edit frame: Frame, window: Window) {
   for row in window.first.row..=window.last.row {
     frame.put(0, window.y(row) + 1, "{row}".pad_start(left_margin), style)
   }
+}
+
+table junction(up: Bool, down: Bool, left: Bool, right: Bool) -> Str {
+  true  | true  | true  | true  => "┼"
+  true  | true  | true  | false => "┤"
+  true  | true  | false | true  => "├"
+  true  | false | true  | true  => "┴"
+  false | true  | true  | true  => "┬"
+  true  | false | true  | false => "╯"
+  true  | false | false | true  => "╰"
+  false | true  | true  | false => "╮"
+  false | true  | false | true  => "╭"
+  false | false | true  | true  => "─"
+  _     | _     | _     | _     => " "
+}
+
+// Draws a wall wherever a plate ends. Each turn of the loop takes the point where four half bricks
+// meet, and draws it with the walls that run down and to the right from it.
+fn draw_walls(edit frame: Frame, window: Window, state: App, side: Side) {
+  for row in window.first.row..=window.last.row + 1 {
+    for across in 2 * window.first.column - 2..=2 * window.last.column + 1 {
+      above_left = plate_covering(state, side, row - 1, across)
+      above = plate_covering(state, side, row - 1, across + 1)
+      below_left = plate_covering(state, side, row, across)
+      below = plate_covering(state, side, row, across + 1)
+
+      (x, y) = (window.x(across), window.y(row))
+      corner =
+        junction(above_left != above, below_left != below, above_left != below_left, above != below)
+      frame.put(x, y, corner, Style {})
+      if above != below { frame.put(x + 1, y, "─".repeat(half_width - 1), Style {}) }
+      if below_left != below and row <= window.last.row { frame.put(x, y + 1, "│", Style {}) }
+    }
+  }
+}
+
+fn plate_covering(state: App, side: Side, row: Int, across: Int) -> PlateId? {
+  state.layout.plate_at(side, try Spot.covering(row, across))
 }
 
 fn draw_spot(edit frame: Frame, window: Window, state: App, side: Side, spot: Spot) {

@@ -18,6 +18,8 @@ pub table action_for(key: Key) -> Action? {
   :char('C')               => :place(:flipped)
   :char('f')               => :flip
   :char('x')               => :remove
+  :char('p') or :char(' ') => :paint
+  :char('e')               => :erase
   :char('u')               => :undo
   :char('U')               => :redo
   else                     => none

@@ -1,9 +1,10 @@
 // What the engineer has drawn.
+import ./face { Face }
 import ./grid { Spot }
 
-pub table Side | title: Str {
-  top          | "Top"
-  bottom       | "Bottom"
+pub table Side | letter: Str {
+  top          | "T"
+  bottom       | "B"
 }
 
 pub fn Side.other(self) -> Side {
@@ -20,7 +21,18 @@ pub fn Orientation.opposite(self) -> Orientation {
   if self is :upright { :flipped } else { :upright }
 }
 
-pub type Layout { pub readonly cells: Map<Spot, Orientation> = Map() }
+// A plate's face, and its position among that face's plates.
+pub data PlateId { side: Side, index: Size }
+
+pub PlateId is Shown {
+  fn text(self) -> Text { "{@side.letter}{@index + 1}" }
+}
+
+pub type Layout {
+  pub readonly cells: Map<Spot, Orientation> = Map(),
+  pub readonly top: Face = Face.new(),
+  pub readonly bottom: Face = Face.new(),
+}
 
 pub fn Layout.new() -> Layout { Layout {} }
 
@@ -38,12 +50,51 @@ pub fn Layout.remove_cells(edit self, spots: [Spot]) {
   for spot in spots { _ = @cells.swap_remove(spot) }
 }
 
+pub fn Layout.face(self, side: Side) -> read Face {
+  if side is :top { @top } else { @bottom }
+}
+
+pub fn Layout.plate_at(self, side: Side, spot: Spot) -> PlateId? {
+  PlateId { side, index: try @face(side).owner(spot) }
+}
+
+pub fn Layout.plate(self, id: PlateId) -> read face.Plate { @face(id.side).plates[id.index] }
+
+pub fn Layout.plate_ids(self) -> List<PlateId> {
+  Side.all.flat_map(side => List.filled_by(@face(side).plates.size, index => PlateId {
+    side,
+    index,
+  }))
+}
+
+fn Layout.change_face(edit self, side: Side, change: fn(edit Face)) {
+  if side is :top { change(edit @top) } else { change(edit @bottom) }
+}
+
+pub fn Layout.lay_plate(edit self, side: Side, spots: [Spot]) {
+  plate = face.Plate { spots }
+  @change_face(side, (edit metal) => metal.lay(plate))
+}
+
+pub fn Layout.extend_plate(edit self, side: Side, from: Spot, to: Spot) {
+  @change_face(side, (edit metal) => metal.extend(from, to))
+}
+
+pub fn Layout.erase_metal(edit self, side: Side, spots: [Spot]) {
+  @change_face(side, (edit metal) => metal.erase(spots))
+}
+
 // The last row and the last column that have anything in them.
 pub fn Layout.extent(self) -> Spot {
   var corner = Spot { row: 1, column: 1 }
-  for spot, _ in @cells {
-    corner = Spot { row: max(corner.row, spot.row), column: max(corner.column, spot.column) }
+  for spot, _ in @cells { corner = farthest(corner, spot) }
+  for id in @plate_ids() {
+    for spot in @plate(id).spots { corner = farthest(corner, spot) }
   }
 
   corner
+}
+
+fn farthest(a: Spot, b: Spot) -> Spot {
+  Spot { row: max(a.row, b.row), column: max(a.column, b.column) }
 }

@@ -44,5 +44,11 @@ fn status_line(state: App) {
     return ui.label(state.notice, style: Style { color: :yellow })
   }
 
-  ui.label("c cell  f flip  v block  Tab face  u undo  q quit", style: Style { dim: true })
+  if state.is_pen_down {
+    return ui.label("The pen is down. Move to draw, and press p to lift it.")
+  }
+
+  ui.label("c cell  f flip  p paint  e erase  v block  Tab face  u undo  q quit", style: Style {
+    dim: true,
+  })
 }

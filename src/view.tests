@@ -42,3 +42,43 @@ test "the board scrolls to follow the cursor, which stops at the edge" {
   screen = screen_after("l".repeat(40) + "j".repeat(30) + "c")
   expect screen.contains(">(+)") and screen.contains(" 31 ") and screen.contains(" 41 ")
 }
+
+// Each line of `picture` has to be on the screen, right below the one before it.
+fn shows(screen: Str, picture: Str) -> Bool {
+  (lines, wanted) = (screen.lines(), picture.lines())
+  for top in 0..=lines.size - wanted.size {
+    if List
+        .filled_by(wanted.size, i => lines[top + i].contains(wanted[i]))
+        .all(is_there => is_there) {
+      return true
+    }
+  }
+
+  false
+}
+
+test "the pen draws a plate, and a block becomes one" {
+  expect shows(screen_after("vlljchhkpjplkvljp"), """
+    ╭─────┬───────────╮
+    │ (+) │ (+)   (+) │
+    ╰──╮  ╰──╮        ╰──╮
+       │ (+) │ (+)  >(+) │
+       ╰─────┴───────────╯
+    """)
+}
+
+test "the pen carries on a plate, and joins one that it runs into" {
+  expect screen_after("ppllpp").contains("│  ·  │  ·  │> ·  │")
+  expect screen_after("ppllpphhpll").contains("│  ·     ·   > ·  │")
+}
+
+test "any other edit lifts the pen" {
+  expect screen_after("p").contains("The pen is down")
+  expect screen_after("pcl").contains("│ (+) │> · ")
+  expect not screen_after("p\tl").contains("╭─────╮")
+}
+
+test "erasing leaves the cell, and the plate on the other face" {
+  expect screen_after("cpp\tppe").contains("  1 >(-)  ")
+  expect screen_after("cpp\tppe\t").contains("│>(+) │")
+}
