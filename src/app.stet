@@ -2,6 +2,7 @@
 // screen or about files.
 import ./grid { Block, Direction, Spot }
 import ./layout { Layout, Orientation, Side }
+import ./review { Review }
 
 pub type Action =
   | step(Direction)
@@ -18,9 +19,9 @@ pub type Action =
   | undo
   | redo
 
-// The layouts are Frozen, because the whole App is copied for each key.
+// The large parts are Frozen, because the whole App is copied for each key.
 pub type App {
-  pub readonly layout: Frozen<Layout>,
+  pub readonly review: Frozen<Review>,
   pub readonly cursor: Spot = Spot { row: 1, column: 1 },
   pub readonly side: Side = :top,
   // The corner of the marked block that's opposite the cursor.
@@ -32,7 +33,9 @@ pub type App {
   future: List<Frozen<Layout>> = [],
 }
 
-pub fn App.new(take drawn: Layout) -> App { App { layout: Frozen.of(drawn) } }
+pub fn App.new(take drawn: Layout) -> App { App { review: Frozen.of(Review.of(Frozen.of(drawn))) } }
+
+pub fn App.layout(self) -> read Layout { @review.layout.value }
 
 // What the next edit applies to.
 pub fn App.selection(self) -> Block { Block { from: @mark else @cursor, to: @cursor } }
@@ -65,7 +68,7 @@ pub fn App.act(edit self, action: Action) {
 fn App.move_to(edit self, target: Spot?) {
   next = target else return
   if @is_pen_down {
-    var draft = @layout.value
+    var draft = copy @layout()
     draft.extend_plate(@side, @cursor, next)
     @commit(draft)
   }
@@ -78,13 +81,13 @@ fn App.move_to(edit self, target: Spot?) {
 fn App.paint(edit self) {
   side = @side
   @is_pen_down = @mark is none
-  if @mark is not none or @layout.plate_at(side, @cursor) is none {
+  if @mark is not none or @layout().plate_at(side, @cursor) is none {
     @change_selection((edit draft, spots) => draft.lay_plate(side, spots))
   }
 }
 
 fn App.change_selection(edit self, change: fn(edit Layout, [Spot])) {
-  var draft = @layout.value
+  var draft = copy @layout()
   change(edit draft, @selection().spots())
   @mark = none
   @commit(draft)
@@ -92,20 +95,22 @@ fn App.change_selection(edit self, change: fn(edit Layout, [Spot])) {
 
 // Makes `draft` the current layout, as one step that can be undone.
 fn App.commit(edit self, take draft: Layout) {
-  if draft == @layout.value { return }
-  @past.push(@layout)
+  if draft == @layout() { return }
+  @past.push(@review.layout)
   @future.clear()
-  @layout = Frozen.of(draft)
+  @show(Frozen.of(draft))
 }
+
+fn App.show(edit self, take drawn: Frozen<Layout>) { @review = Frozen.of(Review.of(drawn)) }
 
 fn App.undo(edit self) {
   earlier = @past.pop() else return @notice.add("There's nothing to undo.")
-  @future.push(@layout)
-  @layout = earlier
+  @future.push(@review.layout)
+  @show(earlier)
 }
 
 fn App.redo(edit self) {
   later = @future.pop() else return @notice.add("There's nothing to redo.")
-  @past.push(@layout)
-  @layout = later
+  @past.push(@review.layout)
+  @show(later)
 }

@@ -1,8 +1,9 @@
 // Draws one face of the module in characters. Spots are laid like bricks, which gives each the same
 // six neighbors that a round cell has. Both faces are seen from above, so that they line up.
-import extra/tui { Frame, Style }
+import extra/tui { Color, Frame, Style }
 import ./app { App }
-import ./grid { Spot, max_coordinate }
+import ./design { Volts }
+import ./grid { Block, Direction, Spot, max_coordinate }
 import ./layout { PlateId, Side }
 
 // A brick's size in characters, including one wall each way.
@@ -33,6 +34,8 @@ fn Window.around(cursor: Spot, extent: Spot, frame: Frame) -> Window {
   Window { first: Spot { row: top, column: left }, last: Spot { row: bottom, column: right } }
 }
 
+fn Window.spots(self) -> List<Spot> { Block { from: @first, to: @last }.spots() }
+
 // Where a point that's `across` half pitches from the grid's left edge is on the screen.
 fn Window.x(self, across: Int) -> Int {
   left_margin + half_width * (across - 2 * (@first.column - 1))
@@ -42,12 +45,11 @@ fn Window.x(self, across: Int) -> Int {
 fn Window.y(self, row: Int) -> Int { top_margin + brick_height * (row - @first.row) }
 
 pub fn draw(edit frame: Frame, state: App, side: Side) {
-  window = Window.around(state.cursor, state.layout.extent(), frame)
+  window = Window.around(state.cursor, state.layout().extent(), frame)
   draw_rulers(edit frame, window)
   draw_walls(edit frame, window, state, side)
-  for spot in (grid.Block { from: window.first, to: window.last }).spots() {
-    draw_spot(edit frame, window, state, side, spot)
-  }
+  for spot in window.spots() { draw_spot(edit frame, window, state, side, spot) }
+  draw_voltages(edit frame, window, state, side)
 }
 
 fn draw_rulers(edit frame: Frame, window: Window) {
@@ -88,26 +90,83 @@ fn draw_walls(edit frame: Frame, window: Window, state: App, side: Side) {
       (x, y) = (window.x(across), window.y(row))
       corner =
         junction(above_left != above, below_left != below, above_left != below_left, above != below)
-      frame.put(x, y, corner, Style {})
-      if above != below { frame.put(x + 1, y, "─".repeat(half_width - 1), Style {}) }
-      if below_left != below and row <= window.last.row { frame.put(x, y + 1, "│", Style {}) }
+      fill = plate_style(state, below)
+      frame.put(x, y, corner, if corner == " " { fill } else { Style {} })
+      (across_mark, across_style) = if above == below { (" ", fill) } else { ("─", Style {}) }
+      frame.put(x + 1, y, across_mark.repeat(half_width - 1), across_style)
+      if row > window.last.row { continue }
+      frame.put(x, y + 1, " ".repeat(half_width), fill)
+      if below_left != below { frame.put(x, y + 1, "│", Style {}) }
     }
   }
 }
 
 fn plate_covering(state: App, side: Side, row: Int, across: Int) -> PlateId? {
-  state.layout.plate_at(side, try Spot.covering(row, across))
+  state.layout().plate_at(side, try Spot.covering(row, across))
 }
 
 fn draw_spot(edit frame: Frame, window: Window, state: App, side: Side, spot: Spot) {
-  orientation = state.layout.cells.get(spot)
+  orientation = state.layout().cells.get(spot)
   end: Str = match orientation {
     some(cell) => if cell.positive_side == side { "(+)" } else { "(-)" }
     none => " · "
   }
 
   is_selected = side == state.side and state.selection().has(spot)
-  style = Style { dim: orientation is none, reverse: is_selected }
+  style = Style {
+    ..plate_style(state, state.layout().plate_at(side, spot)),
+    dim: orientation is none,
+    reverse: is_selected,
+  }
+
   before = if spot == state.cursor { ">" } else { " " }
   frame.put(window.x(spot.across()) - 2, window.y(spot.row) + 1, "{before}{end} ", style)
 }
+
+// From blue at the negative terminal to brown at the positive one, in the terminal's 256 colors.
+const voltage_colors: [u8; 8] = [18, 25, 30, 29, 28, 64, 94, 130]
+const no_voltage_color = 239
+
+fn plate_style(state: App, plate: PlateId?) -> Style {
+  id = plate else return Style {}
+  color: Color = match state.review.circuit.level(id) {
+    some(level) => {
+      step = level * (voltage_colors.size - 1) / state.layout().design.series
+      :numbered(voltage_colors[min(step, voltage_colors.size - 1)])
+    }
+    none => :numbered(no_voltage_color)
+  }
+
+  Style { color: :numbered(231), background: color }
+}
+
+// Labels each plate in view. The label goes between two of its rows if there's room, or else in its
+// top wall, like a title.
+fn draw_voltages(edit frame: Frame, window: Window, state: App, side: Side) {
+  var visible = Map<PlateId, List<Spot>>()
+  for spot in window.spots() {
+    if state.layout().plate_at(side, spot) is some(id) { visible.get_or_insert(id, []).push(spot) }
+  }
+
+  for id, spots in visible {
+    spot = spots.first_where(each => is_covered_above(state, id, each)) else spots[0]
+    label = if state.review.volts(id) is some(volts) { short_volts(volts) } else { "?V" }
+    style = Style { ..plate_style(state, id), bold: true }
+    frame.put(window.x(spot.across()) - label.size / 2, window.y(spot.row), label, style)
+  }
+}
+
+fn is_covered_above(state: App, id: PlateId, spot: Spot) -> Bool {
+  [Direction.north_west, Direction.north_east].all(direction => {
+    spot.neighbor(direction) is some(next) and state.layout().plate_at(id.side, next) == id
+  })
+}
+
+// A voltage in the width of one brick. It loses its V first, and then its decimal places.
+fn short_volts(volts: Volts) -> Text {
+  exact = volts.text().without_trailing_zeros()
+  if exact.size < brick_width - 1 { return "{exact}V" }
+  if exact.size < brick_width { exact } else { "~{volts.to_int(:half_even)}" }
+}
+
+expect [short_volts(3.6), short_volts(345.6), short_volts(105.85)] == ["3.6V", "345.6", "~106"]

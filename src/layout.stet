@@ -1,4 +1,5 @@
 // What the engineer has drawn.
+import ./design { Design }
 import ./face { Face }
 import ./grid { Spot }
 
@@ -29,6 +30,7 @@ pub PlateId is Shown {
 }
 
 pub type Layout {
+  pub readonly design: Design = Design {},
   pub readonly cells: Map<Spot, Orientation> = Map(),
   pub readonly top: Face = Face.new(),
   pub readonly bottom: Face = Face.new(),

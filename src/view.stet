@@ -5,13 +5,14 @@ import ./app { App }
 import ./board_view
 import ./keys
 import ./layout { Side }
+import ./review { Review }
 
 // A narrower screen shows one face at a time.
 const width_for_both_faces = 100
 
 // This runs again after every key, so it only changes the state inside a handler.
 pub fn show(edit state: App) {
-  ui.label("{state.layout.cells.size.with_noun("cell", "cells")}", style: Style { bold: true })
+  headline(state.review.value)
   faces(state)
   status_line(state)
 
@@ -20,6 +21,13 @@ pub fn show(edit state: App) {
     :key(key, :plain) = event else return false
     state.act(keys.action_for(key) else return false)
     true
+  })
+}
+
+fn headline(found: Review) {
+  cells = found.layout.cells.size.with_noun("cell", "cells")
+  ui.label("{cells}: {found.pack()} (intended {found.layout.design.goal()})", style: Style {
+    bold: true,
   })
 }
 

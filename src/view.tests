@@ -1,5 +1,6 @@
 // A Session runs the view with no terminal.
 import ./layout { Layout }
+import ./sketch { good_pack }
 
 fn screen_of(take start: Layout, typed: Str, size: (Int, Int) = (80, 24)) -> Text {
   var state = App.new(start), session = ui.Session.new(size)
@@ -59,9 +60,9 @@ fn shows(screen: Str, picture: Str) -> Bool {
 
 test "the pen draws a plate, and a block becomes one" {
   expect shows(screen_after("vlljchhkpjplkvljp"), """
-    ╭─────┬───────────╮
+    ╭─?V──┬───────────╮
     │ (+) │ (+)   (+) │
-    ╰──╮  ╰──╮        ╰──╮
+    ╰──╮  ╰──╮ ?V     ╰──╮
        │ (+) │ (+)  >(+) │
        ╰─────┴───────────╯
     """)
@@ -75,10 +76,20 @@ test "the pen carries on a plate, and joins one that it runs into" {
 test "any other edit lifts the pen" {
   expect screen_after("p").contains("The pen is down")
   expect screen_after("pcl").contains("│ (+) │> · ")
-  expect not screen_after("p\tl").contains("╭─────╮")
+  expect not screen_after("p\tl").contains("?V")
 }
 
 test "erasing leaves the cell, and the plate on the other face" {
   expect screen_after("cpp\tppe").contains("  1 >(-)  ")
   expect screen_after("cpp\tppe\t").contains("│>(+) │")
+}
+
+test "each plate is labeled with its voltage, and the headline says what the pack is" {
+  screen = screen_of(good_pack(), "\t")
+  expect screen.contains("12 cells: 4S3P, 14.4 V (intended 4S3P)")
+  expect shows(screen, """
+    ╭─0V──┬───────────┬14.4V╮
+    │>(-) │ (+)   (-) │ (+) │
+    ╰──╮  ╰──╮7.2V    ╰──╮  ╰──╮
+    """)
 }

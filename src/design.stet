@@ -1,0 +1,19 @@
+// The numbers that the engineer chooses for a module.
+
+pub type Volts = Decimal(2)
+pub type CellVolts = Volts where 0.01 <= it <= 99.99
+pub type Count = Int where 1 <= it <= 999_999
+
+pub data Design {
+  // The intended number of groups in the chain, and of cells in each group.
+  series: Count = 4,
+  parallel: Count = 3,
+  cell_volts: CellVolts = 3.6,
+}
+
+// The nominal voltage across this many cells in a chain.
+pub fn Design.volts_across(self, cells: Int) -> Volts { @cell_volts * cells }
+
+pub fn Design.goal(self) -> Text { "{@series}S{@parallel}P" }
+
+pub fn format_volts(volts: Volts) -> Text { "{volts.text().without_trailing_zeros()} V" }

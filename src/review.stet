@@ -1,0 +1,32 @@
+// Everything that the program works out about a drawing.
+import ./circuit { Circuit }
+import ./design { Volts, format_volts }
+import ./layout { Layout, PlateId }
+
+// A review keeps the layout that it's about, so the two can't get out of step.
+pub type Review {
+  pub readonly layout: Frozen<Layout>,
+  pub readonly circuit: Circuit,
+  pub readonly chain: List<PlateId>?,
+}
+
+pub fn Review.of(take drawn: Frozen<Layout>) -> Review {
+  found = Circuit.of(drawn.value)
+  chain = found.chain()
+  Review { layout: drawn, circuit: found, chain }
+}
+
+// A plate's nominal voltage, above the lowest plate that it's joined to.
+pub fn Review.volts(self, plate: PlateId) -> Volts? {
+  @layout.design.volts_across(try @circuit.level(plate))
+}
+
+// What the drawing really makes, such as "4S3P, 14.4 V".
+pub fn Review.pack(self) -> Text {
+  plates = @chain else return "no single chain"
+  sizes = @circuit.islands[0].groups.map(group => group.spots.size).sorted()
+  (fewest, most) = (sizes[0], sizes[sizes.size - 1])
+  series = plates.size - 1
+  shape = if fewest == most { "{series}S{most}P" } else { "{series}S of {fewest} to {most} cells" }
+  "{shape}, {format_volts(@layout.design.volts_across(series))}"
+}
