@@ -16,6 +16,7 @@ pub type Action =
   | remove
   | paint
   | erase
+  | next_problem
   | undo
   | redo
 
@@ -28,6 +29,8 @@ pub type App {
   pub readonly mark: Spot? = none,
   // While the pen is down, moving the cursor draws on the plate that's under it.
   pub readonly is_pen_down: Bool = false,
+  // The problem that the cursor was last sent to, until the next edit.
+  pub readonly shown_problem: Size? = none,
   pub notice: Text = "",
   past: List<Frozen<Layout>> = [],
   future: List<Frozen<Layout>> = [],
@@ -60,6 +63,7 @@ pub fn App.act(edit self, action: Action) {
     :remove => @change_selection((edit draft, spots) => draft.remove_cells(spots))
     :paint => if not was_pen_down { @paint() }
     :erase => @change_selection((edit draft, spots) => draft.erase_metal(side, spots))
+    :next_problem => @go_to_next_problem()
     :undo => @undo()
     :redo => @redo()
   }
@@ -101,7 +105,21 @@ fn App.commit(edit self, take draft: Layout) {
   @show(Frozen.of(draft))
 }
 
-fn App.show(edit self, take drawn: Frozen<Layout>) { @review = Frozen.of(Review.of(drawn)) }
+fn App.show(edit self, take drawn: Frozen<Layout>) {
+  @review = Frozen.of(Review.of(drawn))
+  @shown_problem = none
+}
+
+fn App.go_to_next_problem(edit self) {
+  count = @review.problems.size
+  if count == 0 { return @notice.add("There are no problems.") }
+  index = if @shown_problem is some(shown) { (shown + 1) % count } else { 0 }
+  next = @review.problems[index]
+  @cursor = next.spots.first() else @cursor
+  @side = next.side else @side
+  @mark = none
+  @shown_problem = index
+}
 
 fn App.undo(edit self) {
   earlier = @past.pop() else return @notice.add("There's nothing to undo.")

@@ -34,7 +34,7 @@ fn Window.around(cursor: Spot, extent: Spot, frame: Frame) -> Window {
   Window { first: Spot { row: top, column: left }, last: Spot { row: bottom, column: right } }
 }
 
-fn Window.spots(self) -> List<Spot> { Block { from: @first, to: @last }.spots() }
+fn Window.block(self) -> Block { Block { from: @first, to: @last } }
 
 // Where a point that's `across` half pitches from the grid's left edge is on the screen.
 fn Window.x(self, across: Int) -> Int {
@@ -48,8 +48,9 @@ pub fn draw(edit frame: Frame, state: App, side: Side) {
   window = Window.around(state.cursor, state.layout().extent(), frame)
   draw_rulers(edit frame, window)
   draw_walls(edit frame, window, state, side)
-  for spot in window.spots() { draw_spot(edit frame, window, state, side, spot) }
+  for spot in window.block().spots() { draw_spot(edit frame, window, state, side, spot) }
   draw_voltages(edit frame, window, state, side)
+  flag_problems(edit frame, window, state, side)
 }
 
 fn draw_rulers(edit frame: Frame, window: Window) {
@@ -123,6 +124,20 @@ fn draw_spot(edit frame: Frame, window: Window, state: App, side: Side, spot: Sp
   frame.put(window.x(spot.across()) - 2, window.y(spot.row) + 1, "{before}{end} ", style)
 }
 
+// A drawing that's half done is full of problems, so this only flags reversed cells, and the
+// problem that the user has gone to.
+fn flag_problems(edit frame: Frame, window: Window, state: App, side: Side) {
+  for index, each in state.review.problems {
+    is_flagged = each.kind is :reversed_cell or index == state.shown_problem
+    if not is_flagged or each.side == side.other() { continue }
+    for spot in each.spots.filter(spot => window.block().has(spot)) {
+      frame.put(window.x(spot.across()) + 2, window.y(spot.row) + 1, "!", alarm)
+    }
+  }
+}
+
+const alarm = Style { color: :numbered(231), background: :numbered(160), bold: true }
+
 // From blue at the negative terminal to brown at the positive one, in the terminal's 256 colors.
 const voltage_colors: [u8; 8] = [18, 25, 30, 29, 28, 64, 94, 130]
 const no_voltage_color = 239
@@ -144,7 +159,7 @@ fn plate_style(state: App, plate: PlateId?) -> Style {
 // top wall, like a title.
 fn draw_voltages(edit frame: Frame, window: Window, state: App, side: Side) {
   var visible = Map<PlateId, List<Spot>>()
-  for spot in window.spots() {
+  for spot in window.block().spots() {
     if state.layout().plate_at(side, spot) is some(id) { visible.get_or_insert(id, []).push(spot) }
   }
 

@@ -20,6 +20,7 @@ pub table action_for(key: Key) -> Action? {
   :char('x')               => :remove
   :char('p') or :char(' ') => :paint
   :char('e')               => :erase
+  :char('n')               => :next_problem
   :char('u')               => :undo
   :char('U')               => :redo
   else                     => none

@@ -38,6 +38,8 @@ pub type Layout {
 
 pub fn Layout.new() -> Layout { Layout {} }
 
+pub fn Layout.set_design(edit self, chosen: Design) { @design = chosen }
+
 pub fn Layout.place_cells(edit self, spots: [Spot], orientation: Orientation) {
   for spot in spots { @cells[spot] = orientation }
 }

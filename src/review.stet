@@ -1,19 +1,23 @@
 // Everything that the program works out about a drawing.
 import ./circuit { Circuit }
 import ./design { Volts, format_volts }
+import ./faults
 import ./layout { Layout, PlateId }
+import ./problem { Problem }
 
 // A review keeps the layout that it's about, so the two can't get out of step.
 pub type Review {
   pub readonly layout: Frozen<Layout>,
   pub readonly circuit: Circuit,
   pub readonly chain: List<PlateId>?,
+  pub readonly problems: List<Problem>,
 }
 
 pub fn Review.of(take drawn: Frozen<Layout>) -> Review {
   found = Circuit.of(drawn.value)
   chain = found.chain()
-  Review { layout: drawn, circuit: found, chain }
+  problems = faults.find(drawn.value, found).sorted_by(each => Int(each.kind))
+  Review { layout: drawn, circuit: found, chain, problems }
 }
 
 // A plate's nominal voltage, above the lowest plate that it's joined to.

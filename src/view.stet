@@ -9,11 +9,13 @@ import ./review { Review }
 
 // A narrower screen shows one face at a time.
 const width_for_both_faces = 100
+const problem_rows = 3
 
 // This runs again after every key, so it only changes the state inside a handler.
 pub fn show(edit state: App) {
   headline(state.review.value)
   faces(state)
+  problem_list(state)
   status_line(state)
 
   if ui.is_pressed(:char('q')) { ui.quit() }
@@ -47,6 +49,17 @@ fn face_panel(state: App, side: Side) {
   })
 }
 
+fn problem_list(state: App) {
+  problems = state.review.problems
+  first = state.shown_problem else 0
+  ui.column(height: :fixed(problem_rows), () => {
+    for index in first..min(first + problem_rows, problems.size) {
+      style = Style { color: :red, bold: index == state.shown_problem }
+      ui.label("{index + 1}/{problems.size} {problems[index]}", style: style)
+    }
+  })
+}
+
 fn status_line(state: App) {
   if not state.notice.is_empty() {
     return ui.label(state.notice, style: Style { color: :yellow })
@@ -56,7 +69,8 @@ fn status_line(state: App) {
     return ui.label("The pen is down. Move to draw, and press p to lift it.")
   }
 
-  ui.label("c cell  f flip  p paint  e erase  v block  Tab face  u undo  q quit", style: Style {
-    dim: true,
-  })
+  ui.label(
+    "c cell  f flip  p paint  e erase  v block  Tab face  n problem  u undo  q quit",
+    style: Style { dim: true },
+  )
 }

@@ -93,3 +93,12 @@ test "each plate is labeled with its voltage, and the headline says what the pac
     ╰──╮  ╰──╮7.2V    ╰──╮  ╰──╮
     """)
 }
+
+test "problems are listed, and n goes to each in turn" {
+  screen = screen_of(good_pack(), "jllfkhh")
+  expect screen.contains("1/2 Short") and screen.contains("2/2 Reversed cell: r2c3")
+  expect screen.count("!") == 1 and screen_of(good_pack(), "jllfn").count("!") == 3
+  expect screen_of(good_pack(), "jllfkhhnn").contains(">(-)!")
+  expect screen_of(good_pack(), "jllfkhhnnf").contains("4S3P, 14.4 V")
+  expect screen_of(good_pack(), "\te\tln").contains("Bottom face")
+}
