@@ -24,7 +24,25 @@ pub type Circuit {
   island_of: Map<PlateId, Size>,
 }
 
+// `cells` has an entry for each cell of the drawing. An upright cell's positive end touches the top
+// face, and a flipped one's touches the bottom.
+pub spec fn is_wiring_of(cells: [Cell], drawn: Layout) -> Bool {
+  entries = drawn.cells.entry_list()
+  cells.size == entries.size and every i in 0..cells.size {
+    spot = entries[i].key
+    (top, bottom) = (drawn.plate_at(:top, spot), drawn.plate_at(:bottom, spot))
+    cells[i].spot == spot
+      and if entries[i].value is :upright {
+        cells[i].positive == top and cells[i].negative == bottom
+      } else {
+        cells[i].positive == bottom and cells[i].negative == top
+      }
+  }
+}
+
 pub fn Circuit.of(drawn: Layout) -> Circuit {
+  claim is_wiring_of(result.cells, drawn)
+
   cells = drawn.cells.map((spot, orientation) => wire(drawn, spot, orientation))
   groups = parallel_groups(cells)
   var groups_at = Map<PlateId, List<Size>>()

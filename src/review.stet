@@ -4,6 +4,7 @@ import ./design { Volts, format_volts }
 import ./faults
 import ./layout { Layout, PlateId }
 import ./problem { Problem }
+import ./soundness
 
 // A review keeps the layout that it's about, so the two can't get out of step.
 pub type Review {
@@ -11,13 +12,31 @@ pub type Review {
   pub readonly circuit: Circuit,
   pub readonly chain: List<PlateId>?,
   pub readonly problems: List<Problem>,
+  pub readonly passes: Bool,
 }
 
 pub fn Review.of(take drawn: Frozen<Layout>) -> Review {
+  claim result.layout.cells == drawn.cells
+    and circuit.is_wiring_of(result.circuit.cells, drawn.value)
+  claim if result.passes {
+    result.chain is some(plates)
+      and plates.size == drawn.design.series + 1
+      and soundness.is_sound(result.circuit.cells, plates, drawn.design.parallel)
+  }
+
   found = Circuit.of(drawn.value)
   chain = found.chain()
   problems = faults.find(drawn.value, found).sorted_by(each => Int(each.kind))
-  Review { layout: drawn, circuit: found, chain, problems }
+  passes = problems.is_empty()
+    and chain is some(plates)
+    and plates.size == drawn.design.series + 1
+    and soundness.check(found.cells, plates, drawn.design.parallel)
+
+  Review { layout: drawn, circuit: found, chain, problems, passes }
+}
+
+pub fn Review.verdict(self) -> Str {
+  if @passes { "PASS" } else { "FAIL" }
 }
 
 // A plate's nominal voltage, above the lowest plate that it's joined to.

@@ -28,8 +28,12 @@ pub fn show(edit state: App) {
 
 fn headline(found: Review) {
   cells = found.layout.cells.size.with_noun("cell", "cells")
-  ui.label("{cells}: {found.pack()} (intended {found.layout.design.goal()})", style: Style {
-    bold: true,
+  ui.row(gap: 1, () => {
+    color: tui.Color = if found.passes { :green } else { :red }
+    ui.label(" {found.verdict()} ", style: Style { color, bold: true, reverse: true })
+    ui.label("{cells}: {found.pack()} (intended {found.layout.design.goal()})", style: Style {
+      bold: true,
+    })
   })
 }
 

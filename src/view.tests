@@ -102,3 +102,9 @@ test "problems are listed, and n goes to each in turn" {
   expect screen_of(good_pack(), "jllfkhhnnf").contains("4S3P, 14.4 V")
   expect screen_of(good_pack(), "\te\tln").contains("Bottom face")
 }
+
+test "the verdict follows each edit" {
+  expect screen_of(good_pack(), "").contains("PASS")
+    and screen_of(good_pack(), "fu").contains("PASS")
+  expect screen_of(good_pack(), each("f", "x", "e", "llllc", "lpl", "vp")).contains("FAIL")
+}
