@@ -1,6 +1,7 @@
 // The numbers that the engineer chooses for a module.
 
 pub type Volts = Decimal(2)
+pub type Millimeters = Decimal(2)
 pub type CellVolts = Volts where 0.01 <= it <= 99.99
 pub type Count = Int where 1 <= it <= 999_999
 
@@ -17,3 +18,5 @@ pub fn Design.volts_across(self, cells: Int) -> Volts { @cell_volts * cells }
 pub fn Design.goal(self) -> Text { "{@series}S{@parallel}P" }
 
 pub fn format_volts(volts: Volts) -> Text { "{volts.text().without_trailing_zeros()} V" }
+
+pub fn format_length(length: Millimeters) -> Text { "{length.text().without_trailing_zeros()} mm" }
