@@ -3,6 +3,10 @@
 pub type Volts = Decimal(2)
 pub type Millimeters = Decimal(2)
 pub type CellVolts = Volts where 0.01 <= it <= 99.99
+pub type Pitch = Millimeters where 5 <= it <= 200
+
+// This is never zero, so plates that lie side by side never touch.
+pub type Setback = Millimeters where 0.05 <= it <= 50
 pub type Count = Int where 1 <= it <= 999_999
 
 pub data Design {
@@ -10,7 +14,15 @@ pub data Design {
   series: Count = 4,
   parallel: Count = 3,
   cell_volts: CellVolts = 3.6,
+  // The distance between the centers of neighboring cells.
+  pitch: Pitch = 22,
+  // How far a new plate's edge is cut back from the halfway line between two cells.
+  setback: Setback = 0.5,
 }
+
+// A plate that's cut back by much more than a quarter of the pitch would fall apart between two
+// spots.
+pub fn Design.widest_setback(self) -> Millimeters { @pitch.div(4, :floor) }
 
 // The nominal voltage across this many cells in a chain.
 pub fn Design.volts_across(self, cells: Int) -> Volts { @cell_volts * cells }

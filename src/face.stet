@@ -1,9 +1,10 @@
 // The plates on one face of the module.
 import graph
+import ./design { Setback }
 import ./grid { Direction, Spot }
 
 // A plate covers whole spots, whether or not they hold cells.
-pub data Plate { spots: List<Spot> }
+pub data Plate { spots: List<Spot>, setback: Setback }
 
 // Each plate is one connected piece, and no two share a spot. They're kept in reading order, so a
 // drawing has the same names for its plates however it was made.
@@ -23,7 +24,7 @@ pub fn Face.of(drawn: [Plate]) -> Face {
     if face.owners.has(start) { continue }
     piece = graph.reachable([start], spot => neighbors_with_same_paint(paint, spot))
     for spot in piece { face.owners[spot] = face.plates.size }
-    face.plates.push(Plate { spots: piece.keys().sorted() })
+    face.plates.push(Plate { ..drawn[paint[start]], spots: piece.keys().sorted() })
   }
 
   face
@@ -48,14 +49,20 @@ pub fn Face.erase(edit self, spots: [Spot]) {
   }))
 }
 
-// Draws the plate at `from` on to `to`. If another plate is there, the two become one.
+// Draws the plate at `from` on to `to`. If another plate is there, the two become one, with the
+// wider of their setbacks.
 pub fn Face.extend(edit self, from: Spot, to: Spot) {
   var plate = @plates[@owner(from) else return]
   if @owner(to) is some(other) {
     plate.spots.extend(@plates[other].spots)
+    plate.setback = max(plate.setback, @plates[other].setback)
   } else {
     plate.spots.push(to)
   }
 
   @lay(plate)
+}
+
+pub fn Face.set_setback(edit self, index: Size, setback: Setback) {
+  @plates[index].setback = setback
 }

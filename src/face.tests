@@ -10,7 +10,9 @@ fn in_first_row(columns: [grid.Coordinate]) -> List<Spot> {
   columns.map(column => Spot { row: 1, column })
 }
 
-fn strip(columns: [grid.Coordinate]) -> Plate { Plate { spots: in_first_row(columns) } }
+fn strip(columns: [grid.Coordinate]) -> Plate {
+  Plate { spots: in_first_row(columns), setback: 0.5 }
+}
 
 fn outline(face: Face) -> Text {
   "{face.plates.map(plate => plate.spots.map(spot => spot.column))}"
@@ -40,6 +42,13 @@ test "a plate that's drawn into another joins it" {
   expect outline(face) == "[[1, 2, 3, 4]]"
 }
 
+test "pieces keep their setback, and joined plates take the wider one" {
+  var face = Face.of([strip([1]), Plate { ..strip([2, 3, 4]), setback: 2 }])
+  face.erase(in_first_row([3]))
+  face.extend(Spot { row: 1, column: 1 }, Spot { row: 1, column: 2 })
+  expect outline(face) == "[[1, 2], [4]]" and face.plates.all(plate => plate.setback == 2)
+}
+
 fn is_one_piece(spots: [Spot]) -> Bool {
   var reached = Set.of(spots.first_items(1))
   for _ in spots {
@@ -57,7 +66,8 @@ test "after any edits, each plate is one piece and each spot has one plate" (ste
   var face = Face.new()
   for step in steps.first_items(30) {
     match step {
-      :lay(a, b) => face.lay(Plate { spots: Block { from: a.spot(), to: b.spot() }.spots() })
+      :lay(a, b) =>
+        face.lay(Plate { spots: Block { from: a.spot(), to: b.spot() }.spots(), setback: 0.5 })
       :erase(a, b) => face.erase(Block { from: a.spot(), to: b.spot() }.spots())
       :extend(a, way) => if a.spot().neighbor(way) is some(next) { face.extend(a.spot(), next) }
     }

@@ -1,5 +1,5 @@
 // What the engineer has drawn.
-import ./design { Design }
+import ./design { Design, Millimeters, Setback, format_length }
 import ./face { Face }
 import ./grid { Spot }
 
@@ -38,7 +38,30 @@ pub type Layout {
 
 pub fn Layout.new() -> Layout { Layout {} }
 
-pub fn Layout.set_design(edit self, chosen: Design) { @design = chosen }
+pub data BadSetback { setback: Millimeters, widest: Millimeters }
+
+pub BadSetback is Shown {
+  fn text(self) -> Text {
+    "a setback has to be from 0.05 mm to a quarter of the pitch ({format_length(@widest)}), and not {format_length(@setback)}"
+  }
+}
+
+fn checked_setback(setback: Millimeters, chosen: Design) -> Setback {
+  widest = chosen.widest_setback()
+  if setback > widest { fail BadSetback { setback, widest } }
+  Setback.of(setback) else fail BadSetback { setback, widest }
+}
+
+pub fn Layout.set_design(edit self, chosen: Design) {
+  _ = checked_setback(chosen.setback, chosen)
+  for id in @plate_ids() { _ = checked_setback(@plate(id).setback, chosen) }
+  @design = chosen
+}
+
+pub fn Layout.set_setback(edit self, id: PlateId, wanted: Millimeters) {
+  setback = checked_setback(wanted, @design)
+  @change_face(id.side, (edit metal) => metal.set_setback(id.index, setback))
+}
 
 pub fn Layout.place_cells(edit self, spots: [Spot], orientation: Orientation) {
   for spot in spots { @cells[spot] = orientation }
@@ -76,7 +99,7 @@ fn Layout.change_face(edit self, side: Side, change: fn(edit Face)) {
 }
 
 pub fn Layout.lay_plate(edit self, side: Side, spots: [Spot]) {
-  plate = face.Plate { spots }
+  plate = face.Plate { spots, setback: @design.setback }
   @change_face(side, (edit metal) => metal.lay(plate))
 }
 
