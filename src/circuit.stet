@@ -138,6 +138,11 @@ pub fn Circuit.level(self, plate: PlateId) -> Int? {
   levels[plate]
 }
 
+// Two plates' levels can only be compared if cells join them.
+pub fn Circuit.are_joined(self, a: PlateId, b: PlateId) -> Bool {
+  @island_of.get(a) is some(island) and @island_of.get(b) == island
+}
+
 // The plates from the negative terminal to the positive one, if the groups make a single chain.
 pub fn Circuit.chain(self) -> List<PlateId>? {
   [island] = @islands else return none

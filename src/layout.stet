@@ -2,6 +2,7 @@
 import ./design { Design, Millimeters, Setback, format_length }
 import ./face { Face }
 import ./grid { Spot }
+import ./spacing_table { SpacingTable }
 
 pub table Side | letter: Str {
   top          | "T"
@@ -31,6 +32,7 @@ pub PlateId is Shown {
 
 pub type Layout {
   pub readonly design: Design = Design {},
+  pub readonly spacing: SpacingTable = SpacingTable.new(),
   pub readonly cells: Map<Spot, Orientation> = Map(),
   pub readonly top: Face = Face.new(),
   pub readonly bottom: Face = Face.new(),
@@ -57,6 +59,8 @@ pub fn Layout.set_design(edit self, chosen: Design) {
   for id in @plate_ids() { _ = checked_setback(@plate(id).setback, chosen) }
   @design = chosen
 }
+
+pub fn Layout.set_spacing(edit self, take rules: SpacingTable) { @spacing = rules }
 
 pub fn Layout.set_setback(edit self, id: PlateId, wanted: Millimeters) {
   setback = checked_setback(wanted, @design)

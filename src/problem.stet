@@ -12,6 +12,7 @@ pub table Kind     | title: Str {
   stray_plate      | "Stray plate"
   group_size       | "Group size"
   chain_length     | "Chain length"
+  spacing          | "Spacing"
 }
 
 // `spots` is where to look. `side` is none if the problem isn't on just one face.

@@ -1,5 +1,6 @@
 // Everything that the program works out about a drawing.
 import ./circuit { Circuit }
+import ./clearance { Clearance }
 import ./design { Volts, format_volts }
 import ./faults
 import ./layout { Layout, PlateId }
@@ -11,6 +12,7 @@ pub type Review {
   pub readonly layout: Frozen<Layout>,
   pub readonly circuit: Circuit,
   pub readonly chain: List<PlateId>?,
+  pub readonly clearances: List<Clearance>,
   pub readonly problems: List<Problem>,
   pub readonly passes: Bool,
 }
@@ -21,18 +23,41 @@ pub fn Review.of(take drawn: Frozen<Layout>) -> Review {
   claim if result.passes {
     result.chain is some(plates)
       and plates.size == drawn.design.series + 1
+      and (every step in 0..plates.size { result.circuit.level(plates[step]) == step })
       and soundness.is_sound(result.circuit.cells, plates, drawn.design.parallel)
+  }
+
+  claim if result.passes {
+    every pair in clearance.neighboring_pairs(drawn.value) {
+      clearance.is_allowed(pair, drawn.value, result.circuit)
+    }
   }
 
   found = Circuit.of(drawn.value)
   chain = found.chain()
-  problems = faults.find(drawn.value, found).sorted_by(each => Int(each.kind))
+  clearances =
+    clearance.neighboring_pairs(drawn.value).map(pair => clearance.judge(pair, drawn.value, found))
+  problems = (
+    faults.find(drawn.value, found) + clearance.problems(clearances, drawn.value)
+  ).sorted_by(each => Int(each.kind))
+
+  // Each of these would also be a problem. Asking again is what lets the verdict be proved.
   passes = problems.is_empty()
     and chain is some(plates)
     and plates.size == drawn.design.series + 1
+    and has_levels_in_order(found, plates)
     and soundness.check(found.cells, plates, drawn.design.parallel)
+    and clearances.all(each => each.outcome is :wide_enough(_))
 
-  Review { layout: drawn, circuit: found, chain, problems, passes }
+  Review { layout: drawn, circuit: found, chain, clearances, problems, passes }
+}
+
+fn has_levels_in_order(found: Circuit, plates: [PlateId]) -> Bool {
+  for step, plate in plates {
+    if found.level(plate) != step { return false }
+  }
+
+  true
 }
 
 pub fn Review.verdict(self) -> Str {

@@ -1,0 +1,87 @@
+// Judges each gap between neighboring plates by the voltage between those two plates.
+import ./circuit { Circuit }
+import ./design { Volts, format_length, format_volts }
+import ./layout { Layout }
+import ./neighbors { Pair }
+import ./problem { Problem }
+import ./spacing_table { Gap }
+
+// A gap is `unjudged` if there's no table, or if the circuit doesn't fix the voltage across it.
+pub type Outcome = wide_enough(Gap) | too_narrow(Gap) | above_table | unjudged
+
+pub data Clearance { pair: Pair, volts: Volts?, outcome: Outcome }
+
+// The table allows this gap, for the difference between the two plates' levels.
+pub spec fn is_allowed(pair: Pair, drawn: Layout, found: Circuit) -> Bool {
+  found.level(pair.first) is some(a)
+    and found.level(pair.second) is some(b)
+    and drawn.spacing.allows(drawn.design.cell_volts.units * max(a - b, b - a), pair.gap)
+}
+
+pub fn judge(pair: Pair, drawn: Layout, found: Circuit) -> Clearance {
+  claim result.pair == pair
+  claim (result.outcome is :wide_enough(_))
+    == (found.are_joined(pair.first, pair.second) and is_allowed(pair, drawn, found))
+
+  volts = volts_between(pair, drawn, found)
+    else return Clearance { pair, volts: none, outcome: :unjudged }
+  outcome: Outcome = match drawn.spacing.required_gap(volts) {
+    some(needed) => if needed <= pair.gap { :wide_enough(needed) } else { :too_narrow(needed) }
+    none => if drawn.spacing.rows.is_empty() { :unjudged } else { :above_table }
+  }
+
+  Clearance { pair, volts, outcome }
+}
+
+fn volts_between(pair: Pair, drawn: Layout, found: Circuit) -> Volts? {
+  if not found.are_joined(pair.first, pair.second) { return none }
+  (a, b) = (try found.level(pair.first), try found.level(pair.second))
+  drawn.design.volts_across((a - b).abs())
+}
+
+// Plates that are farther apart than the table's widest gap can't be too close for any of its rows.
+// Those within a pitch are always looked at, since they may be above its last row.
+pub fn neighboring_pairs(drawn: Layout) -> List<Pair> {
+  neighbors.within(drawn, max(drawn.design.pitch, drawn.spacing.widest_gap()))
+}
+
+pub fn Clearance.is_violation(self) -> Bool { @outcome is :too_narrow(_) | :above_table }
+
+// In a chain that runs straight, neighbors on a face are two cells apart. More than that means that
+// the chain has doubled back.
+pub fn Clearance.is_high(self, drawn: Layout) -> Bool {
+  @volts is some(volts) and volts > drawn.design.volts_across(2)
+}
+
+// The highest voltage comes first, and then the narrowest gap.
+pub fn by_severity(clearances: [Clearance]) -> List<Clearance> {
+  clearances.sorted_by(
+    each => (each.volts is none, -(each.volts else 0).units, each.pair.gap.units)
+  )
+}
+
+pub Clearance is Shown {
+  fn text(self) -> Text {
+    voltage = if @volts is some(volts) { format_volts(volts) } else { "an unknown voltage" }
+    finding = match @outcome {
+      :wide_enough(needed) | :too_narrow(needed) => "needs {format_length(needed)}"
+      :above_table => "is above the table's last row"
+      :unjudged => "isn't judged"
+    }
+
+    "{@pair.first} to {@pair.second} is {format_length(@pair.gap)} at {voltage}, which {finding}"
+  }
+}
+
+pub fn problems(clearances: [Clearance], drawn: Layout) -> List<Problem> {
+  if drawn.spacing.rows.is_empty() {
+    return [
+      Problem { kind: :spacing, detail: "there's no spacing table, so no gap has been checked" },
+    ]
+  }
+
+  by_severity(clearances.filter(each => each.is_violation())).map(each => {
+    (here, there) = each.pair.spots
+    Problem { kind: :spacing, detail: "{each}", spots: [here, there], side: each.pair.first.side }
+  })
+}

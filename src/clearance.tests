@@ -1,0 +1,55 @@
+import ./design { Design }
+import ./layout { PlateId }
+import ./review { Review }
+import ./sketch { folded_pack, sketch }
+import ./spacing_table { SpacingTable }
+
+fn findings(take drawn: Layout, rules: Str) -> List<Text> {
+  drawn.set_spacing(SpacingTable.parse(rules))
+  found = Review.of(Frozen.of(drawn))
+  expect found.passes == found.problems.is_empty()
+  found.problems.map(each => "{each}")
+}
+
+test "only the plates with the high voltage between them need the wide gap" {
+  expect findings(folded_pack(), "21.6, 1; 30, 2")
+    == ["Spacing: B1 to B4 is 1 mm at 28.8 V, which needs 2 mm"]
+}
+
+test "plates that are both high, but near each other's voltage, need no more room" {
+  var drawn = sketch("+-+-+-+-", "aabbccdd", "abbccdde")
+  drawn.set_design(Design { series: 8, parallel: 1 })
+  expect findings(drawn, "7.2, 1; 30, 5").is_empty()
+  expect findings(drawn, "7.19, 1; 30, 5").size == 7
+}
+
+test "a gap of exactly the table's width passes, and a hundredth less doesn't" {
+  var drawn = folded_pack()
+  drawn.set_setback(PlateId { side: :bottom, index: 0 }, 1.5)
+  expect findings(drawn, "21.6, 1; 30, 2").is_empty()
+  expect findings(drawn, "21.6, 1; 30, 2.01").size == 1
+}
+
+test "neighbors above the table's last row fail, however wide the gap" {
+  expect findings(folded_pack(), "21.6, 0")
+    == ["Spacing: B1 to B4 is 1 mm at 28.8 V, which is above the table's last row"]
+}
+
+test "plates that don't adjoin are checked too" {
+  var drawn = sketch("+...-", "aaaaa", "a...b")
+  drawn.set_design(Design { series: 2, parallel: 1 })
+  expect findings(drawn, "10, 67").is_empty()
+  expect findings(drawn, "10, 67.01")
+    == ["Spacing: B1 to B2 is 67 mm at 7.2 V, which needs 67.01 mm"]
+}
+
+test "nothing passes without a table" {
+  expect findings(folded_pack(), "")
+    == ["Spacing: there's no spacing table, so no gap has been checked"]
+}
+
+test "there's no voltage between separate parts, though each has its own labels" {
+  found = Review.of(Frozen.of(sketch("++", "ab", "ab")))
+  expect found.clearances.size == 2 and not found.passes
+  expect found.clearances.all(each => each.volts is none and each.outcome is :unjudged)
+}
