@@ -1,7 +1,8 @@
 // The state of the editor, and what the user can do to it. This module knows nothing about the
 // screen or about files.
+import ./design { Millimeters }
 import ./grid { Block, Direction, Spot }
-import ./layout { Layout, Orientation, Side }
+import ./layout { Layout, Orientation, PlateId, Side }
 import ./review { Review }
 
 pub type Action =
@@ -16,6 +17,7 @@ pub type Action =
   | remove
   | paint
   | erase
+  | trim(Millimeters)
   | next_problem
   | undo
   | redo
@@ -40,6 +42,8 @@ pub fn App.new(take drawn: Layout) -> App { App { review: Frozen.of(Review.of(Fr
 
 pub fn App.layout(self) -> read Layout { @review.layout.value }
 
+pub fn App.plate(self) -> PlateId? { @layout().plate_at(@side, @cursor) }
+
 // What the next edit applies to.
 pub fn App.selection(self) -> Block { Block { from: @mark else @cursor, to: @cursor } }
 
@@ -63,6 +67,7 @@ pub fn App.act(edit self, action: Action) {
     :remove => @change_selection((edit draft, spots) => draft.remove_cells(spots))
     :paint => if not was_pen_down { @paint() }
     :erase => @change_selection((edit draft, spots) => draft.erase_metal(side, spots))
+    :trim(amount) => @trim(amount)
     :next_problem => @go_to_next_problem()
     :undo => @undo()
     :redo => @redo()
@@ -85,9 +90,20 @@ fn App.move_to(edit self, target: Spot?) {
 fn App.paint(edit self) {
   side = @side
   @is_pen_down = @mark is none
-  if @mark is not none or @layout().plate_at(side, @cursor) is none {
+  if @mark is not none or @plate() is none {
     @change_selection((edit draft, spots) => draft.lay_plate(side, spots))
   }
+}
+
+// Cuts the plate at the cursor farther back, or less far if `amount` is negative.
+fn App.trim(edit self, amount: Millimeters) {
+  id = @plate() else return @notice.add("There's no plate here.")
+  var draft = copy @layout()
+  draft.set_setback(id, draft.plate(id).setback + amount) catch e {
+    return @notice.add("Not changed: {e}.")
+  }
+
+  @commit(draft)
 }
 
 fn App.change_selection(edit self, change: fn(edit Layout, [Spot])) {

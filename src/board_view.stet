@@ -78,26 +78,58 @@ table junction(up: Bool, down: Bool, left: Bool, right: Bool) -> Str {
   _     | _     | _     | _     => " "
 }
 
+const alarm = Style { color: :numbered(231), background: :numbered(160), bold: true }
+
+// The walls differ in shape as well as in color, for terminals that have none.
+table Wall     | level: Str | upright: Str | style: Style {
+  plain        | "─"        | "│"          | Style {}
+  high_voltage | "━"        | "┃"          | Style { color: :yellow, bold: true }
+  too_close    | "═"        | "║"          | alarm
+}
+
+// The walls that aren't plain, by the plates on either side.
+type Warnings = Map<(PlateId?, PlateId?), Wall>
+
+fn warnings_for(state: App) -> Warnings {
+  var warnings = Map<(PlateId?, PlateId?), Wall>()
+  for each in state.review.clearances {
+    if not each.is_violation() and not each.is_high(state.layout()) { continue }
+    wall: Wall = if each.is_violation() { :too_close } else { :high_voltage }
+    warnings[(each.pair.first, each.pair.second)] = wall
+    warnings[(each.pair.second, each.pair.first)] = wall
+  }
+
+  warnings
+}
+
 // Draws a wall wherever a plate ends. Each turn of the loop takes the point where four half bricks
-// meet, and draws it with the walls that run down and to the right from it.
+// meet, and draws it with what lies below it and to its right.
 fn draw_walls(edit frame: Frame, window: Window, state: App, side: Side) {
+  warnings = warnings_for(state)
   for row in window.first.row..=window.last.row + 1 {
     for across in 2 * window.first.column - 2..=2 * window.last.column + 1 {
       above_left = plate_covering(state, side, row - 1, across)
       above = plate_covering(state, side, row - 1, across + 1)
       below_left = plate_covering(state, side, row, across)
       below = plate_covering(state, side, row, across + 1)
-
       (x, y) = (window.x(across), window.y(row))
+
+      fill = plate_style(state, below)
+      frame.put(x, y, " ".repeat(half_width), fill)
+      if row <= window.last.row { frame.put(x, y + 1, " ".repeat(half_width), fill) }
+
       corner =
         junction(above_left != above, below_left != below, above_left != below_left, above != below)
-      fill = plate_style(state, below)
-      frame.put(x, y, corner, if corner == " " { fill } else { Style {} })
-      (across_mark, across_style) = if above == below { (" ", fill) } else { ("─", Style {}) }
-      frame.put(x + 1, y, across_mark.repeat(half_width - 1), across_style)
-      if row > window.last.row { continue }
-      frame.put(x, y + 1, " ".repeat(half_width), fill)
-      if below_left != below { frame.put(x, y + 1, "│", Style {}) }
+      if corner != " " { frame.put(x, y, corner, Style {}) }
+      if above != below {
+        wall = warnings.get((above, below)) else Wall.plain
+        frame.put(x + 1, y, wall.level.repeat(half_width - 1), wall.style)
+      }
+
+      if below_left != below and row <= window.last.row {
+        wall = warnings.get((below_left, below)) else Wall.plain
+        frame.put(x, y + 1, wall.upright, wall.style)
+      }
     }
   }
 }
@@ -124,19 +156,17 @@ fn draw_spot(edit frame: Frame, window: Window, state: App, side: Side, spot: Sp
   frame.put(window.x(spot.across()) - 2, window.y(spot.row) + 1, "{before}{end} ", style)
 }
 
-// A drawing that's half done is full of problems, so this only flags reversed cells, and the
-// problem that the user has gone to.
+// A drawing that's half done is full of problems, so this only flags reversed cells, narrow gaps
+// and the problem that the user has gone to.
 fn flag_problems(edit frame: Frame, window: Window, state: App, side: Side) {
   for index, each in state.review.problems {
-    is_flagged = each.kind is :reversed_cell or index == state.shown_problem
+    is_flagged = each.kind is :reversed_cell | :spacing or index == state.shown_problem
     if not is_flagged or each.side == side.other() { continue }
     for spot in each.spots.filter(spot => window.block().has(spot)) {
       frame.put(window.x(spot.across()) + 2, window.y(spot.row) + 1, "!", alarm)
     }
   }
 }
-
-const alarm = Style { color: :numbered(231), background: :numbered(160), bold: true }
 
 // From blue at the negative terminal to brown at the positive one, in the terminal's 256 colors.
 const voltage_colors: [u8; 8] = [18, 25, 30, 29, 28, 64, 94, 130]

@@ -20,6 +20,8 @@ pub table action_for(key: Key) -> Action? {
   :char('x')               => :remove
   :char('p') or :char(' ') => :paint
   :char('e')               => :erase
+  :char('+') or :char('=') => :trim(0.25)
+  :char('-')               => :trim(-0.25)
   :char('n')               => :next_problem
   :char('u')               => :undo
   :char('U')               => :redo

@@ -3,6 +3,8 @@ import extra/term_ui as ui
 import extra/tui { Style }
 import ./app { App }
 import ./board_view
+import ./clearance
+import ./design { format_length, format_volts }
 import ./keys
 import ./layout { Side }
 import ./review { Review }
@@ -15,6 +17,7 @@ const problem_rows = 3
 pub fn show(edit state: App) {
   headline(state.review.value)
   faces(state)
+  inspector(state)
   problem_list(state)
   status_line(state)
 
@@ -53,10 +56,26 @@ fn face_panel(state: App, side: Side) {
   })
 }
 
+// Describes the plate at the cursor.
+fn inspector(state: App) {
+  id = state.plate() else return ui.label("{state.cursor}  no plate")
+  volts = if state.review.volts(id) is some(known) { format_volts(known) } else { "no voltage" }
+  ui.label(
+    "{state.cursor}  {id}: {volts}, setback {format_length(state.layout().plate(id).setback)}"
+  )
+}
+
+// With no problems to list, this shows the highest voltages between neighbors.
 fn problem_list(state: App) {
   problems = state.review.problems
   first = state.shown_problem else 0
   ui.column(height: :fixed(problem_rows), () => {
+    if problems.is_empty() {
+      for each in clearance.by_severity(state.review.clearances).first_items(problem_rows) {
+        ui.label("{each}")
+      }
+    }
+
     for index in first..min(first + problem_rows, problems.size) {
       style = Style { color: :red, bold: index == state.shown_problem }
       ui.label("{index + 1}/{problems.size} {problems[index]}", style: style)

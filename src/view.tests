@@ -1,6 +1,7 @@
 // A Session runs the view with no terminal.
 import ./layout { Layout }
-import ./sketch { good_pack }
+import ./sketch { folded_pack, good_pack }
+import ./spacing_table { SpacingTable }
 
 fn screen_of(take start: Layout, typed: Str, size: (Int, Int) = (80, 24)) -> Text {
   var state = App.new(start), session = ui.Session.new(size)
@@ -107,4 +108,30 @@ test "the verdict follows each edit" {
   expect screen_of(good_pack(), "").contains("PASS")
     and screen_of(good_pack(), "fu").contains("PASS")
   expect screen_of(good_pack(), each("f", "x", "e", "llllc", "lpl", "vp")).contains("FAIL")
+}
+
+test "walls stand out where the voltage across them is high, and more if the gap is too narrow" {
+  expect not screen_of(good_pack(), each("", "\t")).contains("━")
+
+  var drawn = folded_pack()
+  drawn.set_spacing(SpacingTable.parse("21.6, 1; 30, 1.5"))
+  failing = screen_of(drawn, "\t")
+  expect failing.contains("FAIL") and failing.contains("(-)!") and failing.contains("━")
+
+  mended = screen_of(drawn, "\t+++-")
+  expect mended.contains("PASS") and not mended.contains("!")
+  expect mended.contains("r1c1  B1: 0 V, setback 1 mm")
+  expect mended.contains("B1 to B4 is 1.5 mm at 28.8 V, which needs 1.5 mm")
+}
+
+test "a wall that's too close is doubled" {
+  var drawn = good_pack()
+  drawn.set_spacing(SpacingTable.parse("10, 2"))
+  expect screen_of(drawn, "").contains("║")
+}
+
+test "a setback that's out of range is refused" {
+  screen = screen_of(good_pack(), "--")
+  expect screen.contains("Not changed: a setback has to be") and screen.contains("setback 0.25 mm")
+  expect screen_after("+").contains("There's no plate here.")
 }
