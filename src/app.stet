@@ -18,6 +18,7 @@ pub type Action =
   | paint
   | erase
   | trim(Millimeters)
+  | move_tap
   | next_problem
   | undo
   | redo
@@ -68,6 +69,7 @@ pub fn App.act(edit self, action: Action) {
     :paint => if not was_pen_down { @paint() }
     :erase => @change_selection((edit draft, spots) => draft.erase_metal(side, spots))
     :trim(amount) => @trim(amount)
+    :move_tap => @move_tap()
     :next_problem => @go_to_next_problem()
     :undo => @undo()
     :redo => @redo()
@@ -101,6 +103,20 @@ fn App.trim(edit self, amount: Millimeters) {
   var draft = copy @layout()
   draft.set_setback(id, draft.plate(id).setback + amount) catch e {
     return @notice.add("Not changed: {e}.")
+  }
+
+  @commit(draft)
+}
+
+fn App.move_tap(edit self) {
+  id = @plate() else return @notice.add("There's no plate here.")
+  var draft = copy @layout()
+  draft.toggle_tap(@side, @cursor)
+  is_fixed = draft.plate(id).tap is not none
+  @notice = if is_fixed {
+    "{id}'s tap is fixed here."
+  } else {
+    "{id}'s tap is placed for you again."
   }
 
   @commit(draft)

@@ -145,15 +145,13 @@ fn draw_spot(edit frame: Frame, window: Window, state: App, side: Side, spot: Sp
     none => " · "
   }
 
+  plate = state.layout().plate_at(side, spot)
   is_selected = side == state.side and state.selection().has(spot)
-  style = Style {
-    ..plate_style(state, state.layout().plate_at(side, spot)),
-    dim: orientation is none,
-    reverse: is_selected,
-  }
+  style = Style { ..plate_style(state, plate), dim: orientation is none, reverse: is_selected }
 
   before = if spot == state.cursor { ">" } else { " " }
-  frame.put(window.x(spot.across()) - 2, window.y(spot.row) + 1, "{before}{end} ", style)
+  after = if plate is some(id) and state.review.tap_on(id)?.spot == spot { "◆" } else { " " }
+  frame.put(window.x(spot.across()) - 2, window.y(spot.row) + 1, "{before}{end}{after}", style)
 }
 
 // A drawing that's half done is full of problems, so this only flags reversed cells, narrow gaps

@@ -3,8 +3,9 @@ import graph
 import ./design { Setback }
 import ./grid { Direction, Spot }
 
-// A plate covers whole spots, whether or not they hold cells.
-pub data Plate { spots: List<Spot>, setback: Setback }
+// A plate covers whole spots, whether or not they hold cells. `tap` is where the engineer wants its
+// measuring tap.
+pub data Plate { spots: List<Spot>, setback: Setback, tap: Spot? = none }
 
 // Each plate is one connected piece, and no two share a spot. They're kept in reading order, so a
 // drawing has the same names for its plates however it was made.
@@ -24,7 +25,9 @@ pub fn Face.of(drawn: [Plate]) -> Face {
     if face.owners.has(start) { continue }
     piece = graph.reachable([start], spot => neighbors_with_same_paint(paint, spot))
     for spot in piece { face.owners[spot] = face.plates.size }
-    face.plates.push(Plate { ..drawn[paint[start]], spots: piece.keys().sorted() })
+    whole = drawn[paint[start]]
+    tap = if whole.tap is some(chosen) and piece.has(chosen) { whole.tap } else { none }
+    face.plates.push(Plate { spots: piece.keys().sorted(), setback: whole.setback, tap })
   }
 
   face
@@ -56,6 +59,7 @@ pub fn Face.extend(edit self, from: Spot, to: Spot) {
   if @owner(to) is some(other) {
     plate.spots.extend(@plates[other].spots)
     plate.setback = max(plate.setback, @plates[other].setback)
+    plate.tap = plate.tap else @plates[other].tap
   } else {
     plate.spots.push(to)
   }
@@ -65,4 +69,10 @@ pub fn Face.extend(edit self, from: Spot, to: Spot) {
 
 pub fn Face.set_setback(edit self, index: Size, setback: Setback) {
   @plates[index].setback = setback
+}
+
+// Fixes a plate's tap at this spot, or lets it go if it's already there.
+pub fn Face.toggle_tap(edit self, spot: Spot) {
+  edit plate = @plates[@owner(spot) else return]
+  plate.tap = if plate.tap == spot { none } else { spot }
 }

@@ -22,6 +22,7 @@ pub table action_for(key: Key) -> Action? {
   :char('e')               => :erase
   :char('+') or :char('=') => :trim(0.25)
   :char('-')               => :trim(-0.25)
+  :char('t')               => :move_tap
   :char('n')               => :next_problem
   :char('u')               => :undo
   :char('U')               => :redo

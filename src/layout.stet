@@ -115,6 +115,10 @@ pub fn Layout.erase_metal(edit self, side: Side, spots: [Spot]) {
   @change_face(side, (edit metal) => metal.erase(spots))
 }
 
+pub fn Layout.toggle_tap(edit self, side: Side, spot: Spot) {
+  @change_face(side, (edit metal) => metal.toggle_tap(spot))
+}
+
 // The last row and the last column that have anything in them.
 pub fn Layout.extent(self) -> Spot {
   var corner = Spot { row: 1, column: 1 }

@@ -6,6 +6,7 @@ import ./faults
 import ./layout { Layout, PlateId }
 import ./problem { Problem }
 import ./soundness
+import ./taps { Tap }
 
 // A review keeps the layout that it's about, so the two can't get out of step.
 pub type Review {
@@ -13,6 +14,7 @@ pub type Review {
   pub readonly circuit: Circuit,
   pub readonly chain: List<PlateId>?,
   pub readonly clearances: List<Clearance>,
+  pub readonly taps: List<Tap>,
   pub readonly problems: List<Problem>,
   pub readonly passes: Bool,
 }
@@ -24,6 +26,7 @@ pub fn Review.of(take drawn: Frozen<Layout>) -> Review {
     result.chain is some(plates)
       and plates.size == drawn.design.series + 1
       and (every step in 0..plates.size { result.circuit.level(plates[step]) == step })
+      and result.taps.map(tap => tap.plate) == plates
       and soundness.is_sound(result.circuit.cells, plates, drawn.design.parallel)
   }
 
@@ -49,7 +52,8 @@ pub fn Review.of(take drawn: Frozen<Layout>) -> Review {
     and soundness.check(found.cells, plates, drawn.design.parallel)
     and clearances.all(each => each.outcome is :wide_enough(_))
 
-  Review { layout: drawn, circuit: found, chain, clearances, problems, passes }
+  placed = if chain is some(in_order) { taps.place(drawn.value, in_order) } else { [] }
+  Review { layout: drawn, circuit: found, chain, clearances, taps: placed, problems, passes }
 }
 
 fn has_levels_in_order(found: Circuit, plates: [PlateId]) -> Bool {
@@ -68,6 +72,8 @@ pub fn Review.verdict(self) -> Str {
 pub fn Review.volts(self, plate: PlateId) -> Volts? {
   @layout.design.volts_across(try @circuit.level(plate))
 }
+
+pub fn Review.tap_on(self, plate: PlateId) -> Tap? { @taps.get(try @circuit.level(plate)) }
 
 // What the drawing really makes, such as "4S3P, 14.4 V".
 pub fn Review.pack(self) -> Text {

@@ -60,9 +60,14 @@ fn face_panel(state: App, side: Side) {
 fn inspector(state: App) {
   id = state.plate() else return ui.label("{state.cursor}  no plate")
   volts = if state.review.volts(id) is some(known) { format_volts(known) } else { "no voltage" }
-  ui.label(
-    "{state.cursor}  {id}: {volts}, setback {format_length(state.layout().plate(id).setback)}"
-  )
+  setback = format_length(state.layout().plate(id).setback)
+  tap = if state.review.tap_on(id) is some(placed) {
+    ", tap {placed.name()} at {placed.spot}"
+  } else {
+    ""
+  }
+
+  ui.label("{state.cursor}  {id}: {volts}, setback {setback}{tap}")
 }
 
 // With no problems to list, this shows the highest voltages between neighbors.

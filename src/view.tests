@@ -90,7 +90,7 @@ test "each plate is labeled with its voltage, and the headline says what the pac
   expect screen.contains("12 cells: 4S3P, 14.4 V (intended 4S3P)")
   expect shows(screen, """
     ╭─0V──┬───────────┬14.4V╮
-    │>(-) │ (+)   (-) │ (+) │
+    │>(-)◆│ (+)◆  (-) │ (+)◆│
     ╰──╮  ╰──╮7.2V    ╰──╮  ╰──╮
     """)
 }
@@ -134,4 +134,9 @@ test "a setback that's out of range is refused" {
   screen = screen_of(good_pack(), "--")
   expect screen.contains("Not changed: a setback has to be") and screen.contains("setback 0.25 mm")
   expect screen_after("+").contains("There's no plate here.")
+}
+
+test "t moves a plate's tap to the cursor" {
+  screen = screen_of(good_pack(), "jlt")
+  expect screen.contains(">(-)◆") and screen.contains("tap V1 at r2c2") and screen.count("◆") == 2
 }

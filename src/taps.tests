@@ -1,0 +1,27 @@
+import ./review { Review }
+import ./sketch { good_pack, sketch }
+
+fn taps_of(drawn: Layout) -> Text {
+  Review.of(Frozen.of(drawn)).taps.map(tap => "{tap.name()} {tap.plate} {tap.spot}").join(", ")
+}
+
+test "each plate of the chain gets a tap, numbered from the negative terminal" {
+  expect taps_of(good_pack()) == "V0 B1 r1c1, V1 T1 r1c1, V2 B2 r1c2, V3 T2 r1c3, V4 B3 r1c4"
+}
+
+test "a tap goes toward the nearer of the first and last rows" {
+  expect taps_of(sketch("+/+/-/-", "a/a/a/a", "a/a/b/b")) == "V0 B1 r1c1, V1 T1 r1c1, V2 B2 r4c1"
+}
+
+test "there are no taps without a chain" { expect taps_of(sketch("+-", "aa", "aa")) == "" }
+
+test "a chosen tap stays until it's chosen again, or its metal is erased" {
+  var drawn = good_pack()
+  spot = Spot { row: 3, column: 2 }
+  drawn.toggle_tap(:top, spot)
+  drawn.erase_metal(:top, [Spot { row: 1, column: 1 }])
+  expect taps_of(drawn).contains("V1 T1 r3c2")
+
+  if each(true, false) { drawn.toggle_tap(:top, spot) } else { drawn.erase_metal(:top, [spot]) }
+  expect taps_of(drawn).contains("V1 T1 r1c2") and drawn.top.plates[0].tap is none
+}
