@@ -1,6 +1,7 @@
 // The state of the editor, and what the user can do to it. This module knows nothing about the
 // screen or about files.
 import ./design { Millimeters }
+import ./form { Form }
 import ./grid { Block, Direction, Spot }
 import ./layout { Layout, Orientation, PlateId, Side }
 import ./review { Review }
@@ -22,6 +23,9 @@ pub type Action =
   | next_problem
   | undo
   | redo
+  | open(Dialog)
+
+pub type Dialog = settings | help
 
 // The large parts are Frozen, because the whole App is copied for each key.
 pub type App {
@@ -34,12 +38,16 @@ pub type App {
   pub readonly is_pen_down: Bool = false,
   // The problem that the cursor was last sent to, until the next edit.
   pub readonly shown_problem: Size? = none,
+  pub dialog: Dialog? = none,
+  pub form: Form,
   pub notice: Text = "",
   past: List<Frozen<Layout>> = [],
   future: List<Frozen<Layout>> = [],
 }
 
-pub fn App.new(take drawn: Layout) -> App { App { review: Frozen.of(Review.of(Frozen.of(drawn))) } }
+pub fn App.new(take drawn: Layout) -> App {
+  App { form: Form.of(drawn), review: Frozen.of(Review.of(Frozen.of(drawn))) }
+}
 
 pub fn App.layout(self) -> read Layout { @review.layout.value }
 
@@ -73,7 +81,24 @@ pub fn App.act(edit self, action: Action) {
     :next_problem => @go_to_next_problem()
     :undo => @undo()
     :redo => @redo()
+    :open(dialog) => @open(dialog)
   }
+}
+
+fn App.open(edit self, dialog: Dialog) {
+  @form = Form.of(@layout())
+  @dialog = dialog
+}
+
+// If any field is refused, nothing changes and the dialog stays open.
+pub fn App.apply_form(edit self) {
+  draft = @form.applied_to(copy @layout()) catch e {
+    @form.error = "{e}."
+    return
+  }
+
+  @commit(draft)
+  @dialog = none
 }
 
 fn App.move_to(edit self, target: Spot?) {

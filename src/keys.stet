@@ -26,5 +26,27 @@ pub table action_for(key: Key) -> Action? {
   :char('n')               => :next_problem
   :char('u')               => :undo
   :char('U')               => :redo
+  :char('s')               => :open(:settings)
+  :char('?')               => :open(:help)
   else                     => none
 }
+
+pub const help = """
+  Arrows, h j k l  Move. 7 9 1 3 move along the diagonals, as on a keypad.
+  Tab              Go to the other face.
+  v                Mark a block's corner, for c, C, f, x, p or e.
+  c  C             Place a cell with its + end up, or down.
+  f  x             Flip a cell, or remove it.
+  p, Space         Put the pen down or lift it. It draws on the plate at
+                   the cursor, and joins any plate that it runs into.
+                   With a block marked, lay one new plate over the block.
+  e                Erase metal.
+  +  -             Cut a plate's edge farther back, or less far.
+  t                Fix a plate's tap here, or let it go.
+  n                Go to the next problem.
+  u  U             Undo, redo.
+  s                Settings, and the spacing table.
+  q                Quit.
+
+  ◆ tap   ! problem   ━━ more than two cells' voltage   ══ too close
+  """

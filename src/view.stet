@@ -5,6 +5,7 @@ import ./app { App }
 import ./board_view
 import ./clearance
 import ./design { format_length, format_volts }
+import ./dialogs
 import ./keys
 import ./layout { Side }
 import ./review { Review }
@@ -27,6 +28,8 @@ pub fn show(edit state: App) {
     state.act(keys.action_for(key) else return false)
     true
   })
+
+  dialogs.show(edit state)
 }
 
 fn headline(found: Review) {
@@ -98,7 +101,7 @@ fn status_line(state: App) {
   }
 
   ui.label(
-    "c cell  f flip  p paint  e erase  v block  Tab face  n problem  u undo  q quit",
+    "c cell  f flip  p paint  e erase  v block  Tab face  n problem  ? help  q quit",
     style: Style { dim: true },
   )
 }

@@ -140,3 +140,34 @@ test "t moves a plate's tap to the cursor" {
   screen = screen_of(good_pack(), "jlt")
   expect screen.contains(">(-)◆") and screen.contains("tap V1 at r2c2") and screen.count("◆") == 2
 }
+
+const clear_field = "\x15"
+
+test "the settings change what's intended, as one step that can be undone" {
+  typed = "s{clear_field}2\t{clear_field}6\t{clear_field}3.65\r"
+  screen = screen_of(good_pack(), typed)
+  expect screen.contains("FAIL") and screen.contains("4S3P, 14.6 V (intended 2S6P)")
+  expect screen_of(good_pack(), typed + "u").contains("PASS")
+}
+
+test "the spacing table is typed in the settings" {
+  screen = screen_of(good_pack(), "s\t\t\t\t\t{clear_field}5, 1; 10, 1.2\r")
+  expect screen.contains("1 mm at 7.2 V, which needs 1.2 mm")
+}
+
+test "a setting that's refused changes nothing, and says why" {
+  (typed, reason) = each(
+    ("0", "Groups in series has to be a whole number"),
+    ("5\t\t{clear_field}3.625", "Nominal cell voltage has to be"),
+    ("5\t\t\t\t{clear_field}6", "a quarter of the pitch (5.5 mm)"),
+    ("5\t\t\t\t\t; 5, 9", "each row needs a higher voltage"),
+  )
+  screen = screen_of(good_pack(), "s{clear_field}{typed}\r")
+  expect screen.contains(reason) and screen.contains("PASS") and screen.contains("Settings")
+}
+
+test "keys don't reach the board through a dialog" {
+  expect screen_of(good_pack(), each("sx", "?x")).contains("12 cells")
+  expect screen_after("?").contains("Erase metal") and screen_after("?").contains("too close")
+  expect not screen_after("??").contains("Erase metal")
+}

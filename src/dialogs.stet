@@ -1,0 +1,55 @@
+// What opens over the board.
+import extra/term_ui as ui
+import extra/tui { Style }
+import ./app { App }
+import ./form { Field }
+import ./keys
+
+const width: ui.Length = :fixed(76)
+
+pub fn show(edit state: App) {
+  dialog = state.dialog else return
+  match dialog {
+    :settings => settings(edit state)
+    :help => help(edit state)
+  }
+}
+
+fn settings(edit state: App) {
+  ui.dialog("settings", "Settings", width: width, () => {
+    for field in Field.all {
+      ui.row(() => {
+        ui.label(field.title, width: :fixed(24))
+        if ui.text_input(
+          field.name,
+          edit state.form.typed[Int(field)],
+          placeholder: field.hint,
+          max_rows: 4,
+        ) {
+          state.apply_form()
+        }
+      })
+    }
+
+    ui.separator()
+    ui.text(
+      "Lengths are in millimeters. Each row of the table is the highest voltage that it covers and the smallest gap, as in: 15, 1; 60, 2.5",
+      style: Style { dim: true },
+    )
+    if not state.form.error.is_empty() { ui.text(state.form.error, style: Style { color: :red }) }
+    ui.label("Tab next field  Enter apply  Esc cancel", style: Style { dim: true })
+    if ui.is_pressed(:escape) { state.dialog = none }
+  })
+}
+
+fn help(edit state: App) {
+  ui.dialog("help", "Keys (Esc closes this)", width: width, () => {
+    ui.scroll("keys", height: :fit, () => {
+      for line in keys.help.lines() { ui.label(line) }
+    })
+
+    if ui.is_pressed(:escape) or ui.is_pressed(:char('?')) or ui.is_pressed(:char('q')) {
+      state.dialog = none
+    }
+  })
+}
