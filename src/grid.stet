@@ -28,6 +28,14 @@ pub fn Spot.at(row: Int, column: Int) -> Spot? {
   Spot { row: try Coordinate.of(row), column: try Coordinate.of(column) }
 }
 
+// Reads a name such as "r1c2".
+pub fn Spot.parse(name: Str) -> Spot? {
+  (row, some(column)) = (try name.strip_prefix("r")).cut('c') else return none
+  Spot.at(try row.to_int(), try column.to_int())
+}
+
+pub fn names(spots: [Spot]) -> Text { spots.map(spot => "{spot}").join(" ") }
+
 // How far a spot's center is from the grid's left edge, in half pitches.
 pub fn Spot.across(self) -> Int { 2 * @column - @row % 2 }
 

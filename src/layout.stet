@@ -40,6 +40,17 @@ pub type Layout {
 
 pub fn Layout.new() -> Layout { Layout {} }
 
+pub fn Layout.of(
+  chosen: Design,
+  take cells: Map<Spot, Orientation>,
+  take top: Face,
+  take bottom: Face,
+) -> Layout {
+  var drawn = Layout { cells, top, bottom }
+  drawn.set_design(chosen)
+  drawn
+}
+
 pub data BadSetback { setback: Millimeters, widest: Millimeters }
 
 pub BadSetback is Shown {

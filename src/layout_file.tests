@@ -1,0 +1,93 @@
+import ./grid { Block }
+import ./sketch { sketch }
+
+const small_file = """
+  \{
+    "series": 4,
+    "parallel": 3,
+    "cell_volts": 3.60,
+    "pitch_mm": 22.00,
+    "new_plate_setback_mm": 0.50,
+    "spacing_table": "1000, 1",
+    "cells": [
+      "+.-",
+      "",
+      ".+"
+    ],
+    "top_plates": [
+      \{
+        "spots": "r1c1 r1c2",
+        "setback_mm": 0.50,
+        "tap": "r1c2"
+      },
+      \{
+        "spots": "r1c3",
+        "setback_mm": 0.75
+      }
+    ],
+    "bottom_plates": []
+  }
+
+  """
+
+test "the file's format" {
+  var drawn = sketch("+.-//.+", "aab", "")
+  drawn.toggle_tap(:top, Spot { row: 1, column: 2 })
+  drawn.set_setback(layout.PlateId { side: :top, index: 1 }, 0.75)
+  expect encode(drawn) == small_file and decode(small_file) == drawn
+}
+
+test "a damaged file is refused, with the reason" {
+  (good, bad, reason) = each(
+    (`"series": 4,`, "", "series"),
+    (`"series": 4`, `"series": 0`, "series"),
+    (`"series": 4`, `"series": 4, "serie": 5`, "serie"),
+    ("3.60", "3.605", "cell_volts"),
+    ("0.75", "0", "setback_mm"),
+    ("0.75", "5.75", "a quarter of the pitch"),
+    ("1000, 1", "1000", "spacing row"),
+    ("+.-", "+x-", "row 1 of the cells"),
+    ("r1c3", "r1c2", "r1c2 is covered twice on the top face"),
+    ("r1c3", "r1c3 r1c5", "the top plate at r1c3 isn't one piece"),
+    ("r1c3", "", "a top plate has no spots"),
+    ("r1c3", "r1c1000", "isn't a spot"),
+    (`"tap": "r1c2"`, `"tap": "r1c3"`, "the tap at r1c3 isn't on its plate"),
+  )
+  _ = decode(small_file.replace(good, bad)) catch e {
+    expect e.reason.contains(reason)
+    return
+  }
+
+  expect false
+}
+
+test "a cell beyond the grid is refused" {
+  expect decode(small_file.replace("+.-", "+".repeat(1000))) fails Invalid { .. }
+}
+
+type Near = Int where 1 <= it <= 5
+data Patch { top: Near, left: Near, bottom: Near, right: Near }
+type Step = cells(Patch, Orientation) | plate(Patch, Side) | erase(Patch, Side) | tap(Patch, Side)
+
+fn Patch.spots(self) -> List<Spot> {
+  Block {
+    from: Spot { row: @top, column: @left },
+    to: Spot { row: @bottom, column: @right },
+  }.spots()
+}
+
+test "any drawing comes back the same" (chosen: Design, rules: SpacingTable, steps: List<Step>) {
+  var drawn = Layout.new()
+  drawn.set_design(chosen) catch _ {}  // The default design stays if this one is refused.
+  drawn.set_spacing(rules)
+  for step in steps.first_items(20) {
+    match step {
+      :cells(patch, orientation) => drawn.place_cells(patch.spots(), orientation)
+      :plate(patch, side) => drawn.lay_plate(side, patch.spots())
+      :erase(patch, side) => drawn.erase_metal(side, patch.spots())
+      :tap(patch, side) => drawn.toggle_tap(side, patch.spots()[0])
+    }
+  }
+
+  expect decode(encode(drawn)) == drawn
+}
