@@ -24,12 +24,19 @@ pub type Action =
   | undo
   | redo
   | open(Dialog)
+  | ask(Request)
+  | quit
 
-pub type Dialog = settings | help
+pub type Dialog = settings | help | confirm_quit
+
+// What the App can't do by itself, and leaves for main.
+pub type Request = save | save_and_quit | quit
 
 // The large parts are Frozen, because the whole App is copied for each key.
 pub type App {
+  pub readonly name: Text,
   pub readonly review: Frozen<Review>,
+  pub readonly is_modified: Bool = false,
   pub readonly cursor: Spot = Spot { row: 1, column: 1 },
   pub readonly side: Side = :top,
   // The corner of the marked block that's opposite the cursor.
@@ -41,13 +48,24 @@ pub type App {
   pub dialog: Dialog? = none,
   pub form: Form,
   pub notice: Text = "",
+  pub request: Request? = none,
+  saved: Frozen<Layout>,
   past: List<Frozen<Layout>> = [],
   future: List<Frozen<Layout>> = [],
 }
 
-pub fn App.new(take drawn: Layout) -> App {
-  App { form: Form.of(drawn), review: Frozen.of(Review.of(Frozen.of(drawn))) }
+pub fn App.new(take drawn: Layout, name: Str) -> App {
+  saved = Frozen.of(drawn)
+  App { name, review: Frozen.of(Review.of(saved)), form: Form.of(saved.value), saved }
 }
+
+// Records what the file holds.
+pub fn App.set_saved(edit self, take saved: Frozen<Layout>) {
+  @saved = saved
+  @is_modified = @layout() != @saved.value
+}
+
+pub fn App.has_been_edited(self) -> Bool { not @past.is_empty() or not @future.is_empty() }
 
 pub fn App.layout(self) -> read Layout { @review.layout.value }
 
@@ -82,6 +100,8 @@ pub fn App.act(edit self, action: Action) {
     :undo => @undo()
     :redo => @redo()
     :open(dialog) => @open(dialog)
+    :ask(request) => @request = request
+    :quit => if @is_modified { @open(:confirm_quit) } else { @request = :quit }
   }
 }
 
@@ -164,6 +184,7 @@ fn App.commit(edit self, take draft: Layout) {
 
 fn App.show(edit self, take drawn: Frozen<Layout>) {
   @review = Frozen.of(Review.of(drawn))
+  @is_modified = @layout() != @saved.value
   @shown_problem = none
 }
 

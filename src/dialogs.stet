@@ -12,6 +12,7 @@ pub fn show(edit state: App) {
   match dialog {
     :settings => settings(edit state)
     :help => help(edit state)
+    :confirm_quit => confirm_quit(edit state)
   }
 }
 
@@ -51,5 +52,17 @@ fn help(edit state: App) {
     if ui.is_pressed(:escape) or ui.is_pressed(:char('?')) or ui.is_pressed(:char('q')) {
       state.dialog = none
     }
+  })
+}
+
+fn confirm_quit(edit state: App) {
+  ui.dialog("quit", "Save your changes?", () => {
+    if ui.is_pressed(:char('y'), help: "save") {
+      (state.request, state.dialog) = (:save_and_quit, none)
+    }
+
+    if ui.is_pressed(:char('n'), help: "discard") { (state.request, state.dialog) = (:quit, none) }
+    if ui.is_pressed(:escape, help: "go back") { state.dialog = none }
+    ui.key_help()
   })
 }

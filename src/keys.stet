@@ -28,6 +28,8 @@ pub table action_for(key: Key) -> Action? {
   :char('U')               => :redo
   :char('s')               => :open(:settings)
   :char('?')               => :open(:help)
+  :char('w')               => :ask(:save)
+  :char('q')               => :quit
   else                     => none
 }
 
@@ -46,7 +48,7 @@ pub const help = """
   n                Go to the next problem.
   u  U             Undo, redo.
   s                Settings, and the spacing table.
-  q                Quit.
+  w  q             Save, quit.
 
   ◆ tap   ! problem   ━━ more than two cells' voltage   ══ too close
   """

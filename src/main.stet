@@ -1,44 +1,108 @@
-// layout_board
+// layout_board FILE
 //
-// Shows a screen on the terminal until the user quits.
+// Edits the layout in FILE on the terminal.
 import cli
 import io
 import screen_io { ScreenIo }
+import system
 import terminal
 import extra/term_ui as ui
 import ./app { App }
 import ./layout { Layout }
+import ./layout_file
 import ./view
+import ./workspace { Failure, Workspace }
 
-// Lays out the cells and plates of a battery module.
-data Options is cli.Cli {}
+// Lays out the cells and plates of a battery module. FILE is made when you first save.
+data Options {
+  file: cli.File,
+  spacing: cli.File?,  // use the spacing table in this file, in place of the layout's own
+  out: cli.File?,      // where other files go, if not in the current folder
+}
+
+Options is cli.Cli {
+  file as "FILE", spacing as "--spacing TABLE", out as "--out FOLDER"
+}
 
 // How long the program has to finish after a signal such as SIGTERM.
 const time_to_stop = 5s
 
+type Session { app: App, files: Frozen<Workspace> }
+
+// Does what the last key asked of the files.
+fn serve(edit session: Session) {
+  request = session.app.request.take() else return
+  match request {
+    :save => _ = save(edit session)
+    :save_and_quit => if save(edit session) { ui.quit() }
+    :quit => ui.quit()
+  }
+}
+
+fn save(edit session: Session) -> Bool {
+  var files = session.files.value
+  files.save(session.app.layout()) catch e {
+    session.app.notice = e.message
+    return false
+  }
+
+  session.files = Frozen.of(files)
+  session.app.set_saved(session.app.review.layout)
+  session.app.notice = "Saved."
+  true
+}
+
 // Takes over the terminal, runs the view until it ends, and then puts the terminal back.
-fn run_on_screen(edit app: App) -> ui.Ending {
+fn run_on_screen(edit session: Session) -> ui.Ending fails Failure {
+  // The board only takes keys, and with no Alt, a key that's typed right after Esc isn't lost.
+  options = ui.Options { uses_mouse: false, uses_alt: false }
   (ending, received) = terminal.full_screen(time_to_stop, screen => with ScreenIo = screen.io() {
-    ui.run(edit app, (edit draft, edit provider) => with ui.View = edit provider {
-      view.show(edit draft)
+    ui.run(edit session, options, (edit draft, edit provider) => with ui.View = edit provider {
+      view.show(edit draft.app)
+      serve(edit draft)
     })
-  })
+  }) catch e {
+    fail Failure { message: "can't use the terminal: {e}" }
+  }
 
   // If a signal stopped the program, it exits by that signal once main has returned.
   if received is some(signal) { Signals.exit_with_signal(signal) }
   ending
 }
 
-fn main() -> u8 {
-  _ = cli.read<Options>("layout_board") catch e { return cli.report(e) }
-  var app = App.new(Layout.new())
-  ending = run_on_screen(edit app) catch e {
-    return io.report(1, "layout_board: can't use the terminal: {e}")
+// Nobody was asked about these changes, so they go beside the file and not over it.
+fn rescue(session: Session) {
+  if not session.app.is_modified or not session.app.has_been_edited() { return }
+  place = session.files.save_copy(session.app.layout()) catch e {
+    Console.print(layout_file.encode(session.app.layout()))
+    fail Failure { message: "the unsaved layout is printed above. {e}" }
   }
 
-  // Save the user's work however it ended, but act on what they chose only after a quit.
-  match ending {
-    :quit => 0
-    :interrupted => 130  // as a shell reports Ctrl-C
+  io.print_error("layout_board: your unsaved changes are in {place}")
+}
+
+fn run(options: Options) -> u8 {
+  files =
+    Workspace.open(options.file.path(), if options.out is some(out) { out.path() } else { "." })
+  saved = files.saved_layout() else Layout.new()
+  var drawn = copy saved
+  if options.spacing is some(file) { drawn.set_spacing(workspace.read_spacing(file.path())) }
+
+  var session = Session { app: App.new(drawn, files.name), files: Frozen.of(files) }
+  session.app.set_saved(Frozen.of(saved))
+  ending = run_on_screen(edit session) catch e {
+    rescue(session)
+    fail e
+  }
+
+  if ending is :quit { return 0 }
+  rescue(session)
+  130  // as a shell reports Ctrl-C
+}
+
+fn main() -> u8 {
+  options = cli.read<Options>("layout_board") catch e { return cli.report(e) }
+  run(options) catch e {
+    io.report(2, "layout_board: {system.unquoted_line(e.message)}")
   }
 }

@@ -1,38 +1,109 @@
-// These tests run the real main on a fake terminal. Time is simulated, so waiting takes no time.
-import sockets { FakeSignals }
-import system { FakeEnv, FakeLog, FakeStdin, FakeStdout }
-import unix { FakeTerminal }
+// These tests run the real main on a simulated machine, with a terminal and a disk.
+import extra/tui
+import server/scenarios {
+  HostProcess, becomes_true, read_file, run_command, start_command, write_file,
+}
+import ./sketch { good_pack }
 
-with Env = FakeEnv.new(),
-  Log = FakeLog.new(),
-  Signals = FakeSignals.new(),
-  Stdin = FakeStdin { input: [], stays_open: true },
-  Stdout, Console = FakeStdout.new(),
-  Terminal = FakeTerminal.new()
-
-test "q quits, and the terminal is put back" {
-  // If the q were lost, the program would rightly keep running.
-  run_as_written()
-  Stdin.after(1s, "c")
-  Stdin.after(2s, "q")
-  expect main() == 0 and Terminal.mode is :normal
-  expect Stdout.out.contains("(+)")
+fn screen(program: HostProcess) -> Text {
+  var pane = tui.Pane.new(120, 24, 0)
+  _ = pane.push(program.terminal_output().bytes)
+  pane.frame(0).text()
 }
 
-test "Ctrl-C isn't a success" {
-  run_as_written()
-  Stdin.after(1s, "\x03")
-  expect main() == 130
+// Types the keys, and waits for the screen to show the text.
+fn press(program: HostProcess, typed: Str, expected: Str) {
+  program.type_text(typed)
+  expect becomes_true(5s, () => screen(program).contains(expected))
 }
 
-test "the terminal is put back after SIGTERM" {
-  run_as_written()  // If the signal were lost, the program would rightly keep running.
-  Signals.after(1s, :term)
-  _ = main()
-  expect Terminal.mode is :normal and Signals.exit_signal == :term
+fn start(arguments: Str = "pack.json") -> HostProcess {
+  program = start_command(arguments, has_terminal: true)
+  press(program, "", "face")
+  program
 }
 
-test "it says so if there's no terminal" {
-  Terminal.attached = false
-  expect main() == 1 and Log.lines.any(line => line.contains("can't use the terminal"))
+fn finish(program: HostProcess, typed: Str) -> Int? {
+  program.type_text(typed)
+  exit_code = program.wait_for_exit(10s)
+  expect program.terminal_output().contains("\x1b[?1049l")  // The terminal's own screen is back.
+  exit_code
+}
+
+fn cells_in(path: Str) -> Int? { layout_file.decode(try read_file(path)).cells.size }
+
+test "a pack is drawn, saved and opened again" with scenarios {
+  scenarios.run(main, autostart: false, () => {
+    write_file("team.csv", "\u{feff}1000, 1\n")
+    first = start("pack.json --spacing team.csv")
+    press(first, "vjjclvkkClvjjclvkkCvjjhphvkkhp\tvjjplvkklplvjjp", "PASS")
+    press(first, "w", "Saved.")
+    expect finish(first, "q") == 0 and read_file("pack.json") == layout_file.encode(good_pack())
+
+    second = start()
+    press(second, "", "PASS")
+    expect finish(second, "q") == 0
+  })
+}
+
+test "quitting with changes asks first" with scenarios {
+  scenarios.run(main, autostart: false, () => {
+    (answer, saved) = each(("y", some(1)), ("n", none))
+    program = start()
+    press(program, "cq", "Save your changes?")
+    expect finish(program, answer) == 0 and cells_in("pack.json") == saved
+  })
+}
+
+test "Ctrl-C and signals keep the changes in a copy, and leave earlier copies alone"
+    with scenarios {
+  scenarios.run(main, autostart: false, () => {
+    first = start()
+    press(first, "c", "1 cell")
+    expect finish(first, "\x03") == 130
+
+    second = start()
+    press(second, "clc", "2 cells")
+    second.signal(each(:term, :hup))
+    expect finish(second, "") != 0
+    expect cells_in("pack-unsaved-1.json") == 1 and cells_in("pack-unsaved-2.json") == 2
+    expect read_file("pack.json") is none
+  })
+}
+
+test "two people who edit one file don't overwrite each other" with scenarios {
+  scenarios.run(main, autostart: false, () => {
+    (first, second) = (start(), start())
+    first.type_text("cw")
+    second.type_text("clcw")
+    expect becomes_true(5s, () => (screen(first) + screen(second)).contains("Someone else changed"))
+    expect [cells_in("pack.json") else 0, cells_in("pack-unsaved-1.json") else 0].sorted() == [1, 2]
+  })
+}
+
+test "a save that fails doesn't quit" with scenarios {
+  scenarios.run(main, autostart: false, () => {
+    program = start("missing/pack.json")
+    press(program, "cqy", "Not saved")
+    expect finish(program, "qn") == 0
+  })
+}
+
+test "a file that can't be read is left alone" with scenarios {
+  scenarios.run(main, autostart: false, () => {
+    write_file("pack.json", "shopping list")
+    refused = run_command("pack.json")
+    expect refused.exit_code == 2 and refused.stderr.contains("pack.json isn't a valid layout")
+    expect read_file("pack.json") == "shopping list"
+
+    write_file("team.csv", each("15 volts", "# nothing"))
+    expect run_command("new.json --spacing team.csv").stderr.contains("spacing row")
+  })
+}
+
+test "it says so if there's no terminal" with scenarios {
+  scenarios.run(main, autostart: false, () => {
+    refused = run_command("pack.json")
+    expect refused.exit_code == 2 and refused.stderr.contains("can't use the terminal")
+  })
 }

@@ -8,7 +8,6 @@ import ./design { format_length, format_volts }
 import ./dialogs
 import ./keys
 import ./layout { Side }
-import ./review { Review }
 
 // A narrower screen shows one face at a time.
 const width_for_both_faces = 100
@@ -16,13 +15,12 @@ const problem_rows = 3
 
 // This runs again after every key, so it only changes the state inside a handler.
 pub fn show(edit state: App) {
-  headline(state.review.value)
+  headline(state)
   faces(state)
   inspector(state)
   problem_list(state)
   status_line(state)
 
-  if ui.is_pressed(:char('q')) { ui.quit() }
   ui.on_event(event => {
     :key(key, :plain) = event else return false
     state.act(keys.action_for(key) else return false)
@@ -32,7 +30,8 @@ pub fn show(edit state: App) {
   dialogs.show(edit state)
 }
 
-fn headline(found: Review) {
+fn headline(state: App) {
+  found = state.review
   cells = found.layout.cells.size.with_noun("cell", "cells")
   ui.row(gap: 1, () => {
     color: tui.Color = if found.passes { :green } else { :red }
@@ -40,6 +39,12 @@ fn headline(found: Review) {
     ui.label("{cells}: {found.pack()} (intended {found.layout.design.goal()})", style: Style {
       bold: true,
     })
+
+    ui.label(
+      if state.is_modified { "{state.name}*" } else { state.name },
+      align: :right,
+      width: :fill,
+    )
   })
 }
 
@@ -93,7 +98,7 @@ fn problem_list(state: App) {
 
 fn status_line(state: App) {
   if not state.notice.is_empty() {
-    return ui.label(state.notice, style: Style { color: :yellow })
+    return ui.text(state.notice, style: Style { color: :yellow })
   }
 
   if state.is_pen_down {

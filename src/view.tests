@@ -4,7 +4,7 @@ import ./sketch { folded_pack, good_pack }
 import ./spacing_table { SpacingTable }
 
 fn screen_of(take start: Layout, typed: Str, size: (Int, Int) = (80, 24)) -> Text {
-  var state = App.new(start), session = ui.Session.new(size)
+  var state = App.new(start, "pack"), session = ui.Session.new(size)
   session.send_keys(typed, uses_alt: false)
   session.render((edit provider) => with ui.View = edit provider { show(edit state) }).text()
 }

@@ -1,0 +1,86 @@
+// The files that belong to one layout.
+import io
+import ./layout { Layout }
+import ./layout_file
+import ./spacing_table { SpacingTable }
+
+pub data Failure { message: Text }
+
+pub Failure is Shown {
+  fn text(self) -> Text { @message }
+}
+
+pub type Workspace {
+  file: Path,
+  // Other files go in this folder, with names that begin with `name`.
+  folder: Path,
+  pub readonly name: Text,
+  // What `file` held when it was last read or saved.
+  on_disk: List<u8>?,
+}
+
+// It's fine for the file not to exist yet.
+pub fn Workspace.open(file: Path, folder: Path) -> Workspace fails Failure {
+  on_disk: List<u8>? = io.read(file) catch e {
+    if e.reason is not :missing { fail Failure { message: "can't read the layout: {e}" } }
+    none
+  }
+
+  path = file.display()
+  (first, last) = path.cut_last('/')
+  Workspace { file, folder, name: (last else first).trim_suffix(".json"), on_disk }
+}
+
+pub fn Workspace.saved_layout(self) -> Layout? fails Failure {
+  layout_file.decode(try @on_disk) catch e {
+    fail Failure { message: "{@file.display()} isn't a valid layout: {e}" }
+  }
+}
+
+pub fn read_spacing(file: Path) -> SpacingTable fails Failure {
+  rules = SpacingTable.parse(io.read_text(file).trim_prefix("\u{feff}")) catch e {
+    fail Failure { message: "can't read the spacing table: {e}" }
+  }
+
+  if rules.rows.is_empty() {
+    fail Failure { message: "{file.display()} has no spacing rows" }
+  }
+
+  rules
+}
+
+data ChangedOnDisk {}
+
+// If someone else has saved the file meanwhile, theirs stays and this layout goes in a copy.
+pub fn Workspace.save(edit self, drawn: Layout) fails Failure {
+  bytes = layout_file.encode(drawn).into_bytes()
+  expected = @on_disk
+  io.update(@file, had => {
+    if had is some(there) and expected != there { fail ChangedOnDisk {} }
+    bytes
+  }) catch e {
+    match e {
+      io.Error(reason) => fail Failure { message: "Not saved: {reason}" }
+      ChangedOnDisk(_) => fail Failure {
+        message: "Someone else changed the file, so yours is in {@save_copy(drawn)}",
+      }
+    }
+  }
+
+  @on_disk = bytes
+}
+
+// Saves under a name that's not in use, and returns that name.
+pub fn Workspace.save_copy(self, drawn: Layout) -> Text fails Failure {
+  {
+    io.make_folders(@folder)
+    var number = 1
+    while io.exists(@copy_path(number)) { number += 1 }
+    io.save_new(@copy_path(number), layout_file.encode(drawn))
+    @copy_path(number).display()
+  } catch e {
+    fail Failure { message: "Not saved: {e}" }
+  }
+}
+
+fn Workspace.copy_path(self, number: Int) -> Path { "{@folder}/{@name}-unsaved-{number}.json" }
