@@ -4,6 +4,7 @@ import ./design { Millimeters }
 import ./form { Form }
 import ./grid { Block, Direction, Spot }
 import ./layout { Layout, Orientation, PlateId, Side }
+import ./report
 import ./review { Review }
 
 pub type Action =
@@ -27,7 +28,7 @@ pub type Action =
   | ask(Request)
   | quit
 
-pub type Dialog = settings | help | confirm_quit
+pub type Dialog = settings | help | report | confirm_quit
 
 // What the App can't do by itself, and leaves for main.
 pub type Request = save | save_and_quit | quit
@@ -47,6 +48,8 @@ pub type App {
   pub readonly shown_problem: Size? = none,
   pub dialog: Dialog? = none,
   pub form: Form,
+  // The report is only written when its dialog opens.
+  pub readonly report_lines: Frozen<List<Text>> = Frozen.of([]),
   pub notice: Text = "",
   pub request: Request? = none,
   saved: Frozen<Layout>,
@@ -107,6 +110,10 @@ pub fn App.act(edit self, action: Action) {
 
 fn App.open(edit self, dialog: Dialog) {
   @form = Form.of(@layout())
+  if dialog is :report {
+    @report_lines = Frozen.of(report.write(@review.value, @name).lines().map(line => Text(line)))
+  }
+
   @dialog = dialog
 }
 

@@ -12,6 +12,7 @@ pub fn show(edit state: App) {
   match dialog {
     :settings => settings(edit state)
     :help => help(edit state)
+    :report => report(edit state)
     :confirm_quit => confirm_quit(edit state)
   }
 }
@@ -49,10 +50,21 @@ fn help(edit state: App) {
       for line in keys.help.lines() { ui.label(line) }
     })
 
-    if ui.is_pressed(:escape) or ui.is_pressed(:char('?')) or ui.is_pressed(:char('q')) {
-      state.dialog = none
-    }
+    if is_closed_by('?') { state.dialog = none }
   })
+}
+
+fn report(edit state: App) {
+  ui.dialog("report", "Report (Esc closes this)", width: :percent(96), height: :percent(96), () => {
+    lines = state.report_lines
+    ui.scroll_list("lines", lines.value.size, index => ui.text(lines.value[index]))
+    if is_closed_by('r') { state.dialog = none }
+  })
+}
+
+// A dialog that's only for reading is also closed by the key that opened it.
+fn is_closed_by(opener: Char) -> Bool {
+  ui.is_pressed(:escape) or ui.is_pressed(:char('q')) or ui.is_pressed(:char(opener))
 }
 
 fn confirm_quit(edit state: App) {

@@ -27,6 +27,7 @@ pub table action_for(key: Key) -> Action? {
   :char('u')               => :undo
   :char('U')               => :redo
   :char('s')               => :open(:settings)
+  :char('r')               => :open(:report)
   :char('?')               => :open(:help)
   :char('w')               => :ask(:save)
   :char('q')               => :quit
@@ -45,7 +46,7 @@ pub const help = """
   e                Erase metal.
   +  -             Cut a plate's edge farther back, or less far.
   t                Fix a plate's tap here, or let it go.
-  n                Go to the next problem.
+  n  r             Go to the next problem, or read the report.
   u  U             Undo, redo.
   s                Settings, and the spacing table.
   w  q             Save, quit.

@@ -171,3 +171,9 @@ test "keys don't reach the board through a dialog" {
   expect screen_after("?").contains("Erase metal") and screen_after("?").contains("too close")
   expect not screen_after("??").contains("Erase metal")
 }
+
+test "the report is of the drawing as it is now, and scrolls" {
+  expect screen_of(good_pack(), "r").contains("Result:     PASS")
+  expect screen_of(good_pack(), "rrfr").contains("Result:    FAIL")
+  expect screen_of(good_pack(), "r\x1b[F").contains("Voltages are nominal")
+}

@@ -1,0 +1,70 @@
+import ./design { Design }
+import ./layout { Layout }
+import ./sketch { sketch }
+import ./spacing_table { SpacingTable }
+
+fn report_on(take drawn: Layout, rules: Str = "15, 1") -> Text {
+  drawn.set_design(Design { series: 2, parallel: 2 })
+  drawn.set_spacing(SpacingTable.parse(rules))
+  write(Review.of(Frozen.of(drawn)), "pack")
+}
+
+test "the report on a good pack" {
+  expect report_on(sketch("-+/-+", "aa/aa", "ab/ab")) == """
+    Connection report for pack
+
+    Result:     PASS
+    Count:      4 cells (2 upright, 2 flipped)
+    Makes:      2S2P, 7.2 V
+    Intended:   2S2P, of 3.6 V cells at a pitch of 22 mm
+    Terminals:  negative on B2, positive on B1
+
+    Problems: none
+
+    Parallel groups
+    From (-)  To (+)  Count  Cells
+    B2        T1      2      r1c2 r2c2
+    T1        B1      2      r1c1 r2c1
+
+    Plates
+    Plate  Voltage  Setback  Covers
+    T1     3.6 V    0.5 mm   r1c1 r1c2 r2c1 r2c2
+    B1     7.2 V    0.5 mm   r1c1 r2c1
+    B2     0 V      0.5 mm   r1c2 r2c2
+
+    Measuring taps
+    Tap  Plate  Face    Spot  Voltage
+    V0   B2     bottom  r1c2  0 V
+    V1   T1     top     r1c1  3.6 V
+    V2   B1     bottom  r1c1  7.2 V
+
+    Neighboring plates, highest voltage first
+    Plates  Voltage  Gap   Needs  Result  Closest at
+    B1 B2   7.2 V    1 mm  1 mm   ok      r1c1 r1c2
+
+    Spacing table
+    Up to  Smallest gap
+    15 V   1 mm
+
+    Voltages are nominal. Spots are named by row and column, as seen from above.
+
+    """
+}
+
+test "a failing report counts every cell, lists each problem and makes up no voltage" {
+  text = report_on(sketch("-++/++", "aa/aa", "ab/ab"))
+  expect text.contains("FAIL") and not text.contains("PASS")
+  expect text.contains("5 cells (4 upright, 1 flipped)") and text.contains("Measuring taps: none")
+  expect text.contains("""
+    1. Short: the cells between B1 and T1 face both ways (at r1c1 r2c1)
+    2. Reversed cell: r2c1 faces against the other cells
+    3. Unconnected cell: r1c3 has no plate on either end
+    """)
+  expect text.contains("T1     unknown") and text.contains("not judged")
+}
+
+test "a gap that fails is marked" {
+  drawn = sketch("-+/-+", "aa/aa", "ab/ab")
+  expect report_on(drawn, "15, 2").contains("7.2 V    1 mm  2 mm   TOO CLOSE")
+  expect report_on(drawn, "5, 1").contains("ABOVE THE TABLE")
+}
