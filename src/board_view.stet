@@ -1,6 +1,6 @@
 // Draws one face of the module in characters. Spots are laid like bricks, which gives each the same
 // six neighbors that a round cell has. Both faces are seen from above, so that they line up.
-import extra/tui { Color, Frame, Style }
+import extra/tui { Frame, Style }
 import ./app { App }
 import ./design { Volts }
 import ./grid { Block, Direction, Spot, max_coordinate }
@@ -168,19 +168,16 @@ fn flag_problems(edit frame: Frame, window: Window, state: App, side: Side) {
 
 // From blue at the negative terminal to brown at the positive one, in the terminal's 256 colors.
 const voltage_colors: [u8; 8] = [18, 25, 30, 29, 28, 64, 94, 130]
-const no_voltage_color = 239
+const no_voltage_color: u8 = 239
 
 fn plate_style(state: App, plate: PlateId?) -> Style {
   id = plate else return Style {}
-  color: Color = match state.review.circuit.level(id) {
-    some(level) => {
-      step = level * (voltage_colors.size - 1) / state.layout().design.series
-      :numbered(voltage_colors[min(step, voltage_colors.size - 1)])
-    }
-    none => :numbered(no_voltage_color)
+  color = match state.review.shade(id, voltage_colors.size) {
+    some(shade) => voltage_colors[shade]
+    none => no_voltage_color
   }
 
-  Style { color: :numbered(231), background: color }
+  Style { color: :numbered(231), background: :numbered(color) }
 }
 
 // Labels each plate in view. The label goes between two of its rows if there's room, or else in its

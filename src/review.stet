@@ -73,6 +73,12 @@ pub fn Review.volts(self, plate: PlateId) -> Volts? {
   @layout.design.volts_across(try @circuit.level(plate))
 }
 
+// Which of `count` shades a plate gets for its voltage. Plates above the intended pack's get the
+// last.
+pub fn Review.shade(self, plate: PlateId, count: Int) -> Int? {
+  min((try @circuit.level(plate)) * (count - 1) / @layout.design.series, count - 1)
+}
+
 pub fn Review.tap_on(self, plate: PlateId) -> Tap? { @taps.get(try @circuit.level(plate)) }
 
 // What the drawing really makes, such as "4S3P, 14.4 V".
