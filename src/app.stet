@@ -31,7 +31,7 @@ pub type Action =
 pub type Dialog = settings | help | report | confirm_quit
 
 // What the App can't do by itself, and leaves for main.
-pub type Request = save | save_and_quit | quit
+pub type Request = save | export | save_and_quit | quit
 
 // The large parts are Frozen, because the whole App is copied for each key.
 pub type App {

@@ -30,6 +30,7 @@ pub table action_for(key: Key) -> Action? {
   :char('r')               => :open(:report)
   :char('?')               => :open(:help)
   :char('w')               => :ask(:save)
+  :char('o')               => :ask(:export)
   :char('q')               => :quit
   else                     => none
 }
@@ -49,7 +50,7 @@ pub const help = """
   n  r             Go to the next problem, or read the report.
   u  U             Undo, redo.
   s                Settings, and the spacing table.
-  w  q             Save, quit.
+  w  o  q          Save, export both faces and the report, quit.
 
   ◆ tap   ! problem   ━━ more than two cells' voltage   ══ too close
   """

@@ -1,6 +1,6 @@
 // layout_board FILE
 //
-// Edits the layout in FILE on the terminal.
+// Edits the layout in FILE on the terminal, or with --export, just writes its drawings and report.
 import cli
 import io
 import screen_io { ScreenIo }
@@ -10,6 +10,7 @@ import extra/term_ui as ui
 import ./app { App }
 import ./layout { Layout }
 import ./layout_file
+import ./review { Review }
 import ./view
 import ./workspace { Failure, Workspace }
 
@@ -17,7 +18,8 @@ import ./workspace { Failure, Workspace }
 data Options {
   file: cli.File,
   spacing: cli.File?,  // use the spacing table in this file, in place of the layout's own
-  out: cli.File?,      // where other files go, if not in the current folder
+  out: cli.File?,      // where exports go, if not in the current folder
+  export: Bool,        // export without opening the editor, and exit with 1 if the layout fails
 }
 
 Options is cli.Cli {
@@ -34,6 +36,9 @@ fn serve(edit session: Session) {
   request = session.app.request.take() else return
   match request {
     :save => _ = save(edit session)
+    :export => session.app.notice = session.files.export(session.app.review.value) catch e {
+      e.message
+    }
     :save_and_quit => if save(edit session) { ui.quit() }
     :quit => ui.quit()
   }
@@ -84,12 +89,28 @@ fn rescue(session: Session) {
 fn run(options: Options) -> u8 {
   files =
     Workspace.open(options.file.path(), if options.out is some(out) { out.path() } else { "." })
-  saved = files.saved_layout() else Layout.new()
+  existing = files.saved_layout()
+  if options.export and existing is none {
+    fail Failure { message: "there's no such layout to export" }
+  }
+
+  saved = existing else Layout.new()
   var drawn = copy saved
   if options.spacing is some(file) { drawn.set_spacing(workspace.read_spacing(file.path())) }
 
+  if options.export { return export(files, drawn) }
   var session = Session { app: App.new(drawn, files.name), files: Frozen.of(files) }
   session.app.set_saved(Frozen.of(saved))
+  edit_on_screen(edit session)
+}
+
+fn export(files: Workspace, take drawn: Layout) -> u8 {
+  found = Review.of(Frozen.of(drawn))
+  Console.print(files.export(found))
+  if found.passes { 0 } else { 1 }
+}
+
+fn edit_on_screen(edit session: Session) -> u8 {
   ending = run_on_screen(edit session) catch e {
     rescue(session)
     fail e

@@ -107,3 +107,46 @@ test "it says so if there's no terminal" with scenarios {
     expect refused.exit_code == 2 and refused.stderr.contains("can't use the terminal")
   })
 }
+
+fn exported(part: Str) -> Text { read_file("out/pack-{part}") else "" }
+
+test "o exports the drawing as it is on the screen, saved or not" with scenarios {
+  scenarios.run(main, autostart: false, () => {
+    write_file("pack.json", layout_file.encode(good_pack()))
+    program = start("pack.json --out out")
+    press(program, "o", "PASS: exported both faces and out/pack-report.txt")
+    press(program, "xo", "FAIL: exported")
+    for part in ["top.svg", "bottom.svg", "report.txt"] {
+      expect exported(part).contains("FAIL") and exported(part).contains("11 cells")
+    }
+
+    expect finish(program, "qn") == 0
+  })
+}
+
+test "--export needs no terminal, and its exit code is the verdict" with scenarios {
+  scenarios.run(main, autostart: false, () => {
+    expect run_command("pack.json --export").exit_code == 2 and read_file("pack-report.txt") is none
+
+    write_file("pack.json", layout_file.encode(good_pack()))
+    expect run_command("pack.json --export --out out").exit_code == 0
+    expect exported("top.svg").contains("top face")
+      and exported("bottom.svg").contains("bottom face")
+
+    write_file("strict.csv", "60, 2")
+    expect run_command("pack.json --export --out out --spacing strict.csv").exit_code == 1
+    expect exported("report.txt").contains("TOO CLOSE")
+    expect read_file("pack.json") == layout_file.encode(good_pack())
+  })
+}
+
+test "an export that fails says so, and leaves no earlier report" with scenarios {
+  scenarios.run(main, autostart: false, () => {
+    write_file("pack.json", layout_file.encode(good_pack()))
+    write_file("out/pack-report.txt", "PASS")
+    write_file("out/pack-bottom.svg/in-the-way", "")
+    refused = run_command("pack.json --export --out out")
+    expect refused.exit_code == 2 and refused.stderr.contains("Not exported")
+    expect read_file("out/pack-report.txt") is none
+  })
+}

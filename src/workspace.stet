@@ -1,7 +1,10 @@
 // The files that belong to one layout.
 import io
+import ./drawing
 import ./layout { Layout }
 import ./layout_file
+import ./report
+import ./review { Review }
 import ./spacing_table { SpacingTable }
 
 pub data Failure { message: Text }
@@ -84,3 +87,22 @@ pub fn Workspace.save_copy(self, drawn: Layout) -> Text fails Failure {
 }
 
 fn Workspace.copy_path(self, number: Int) -> Path { "{@folder}/{@name}-unsaved-{number}.json" }
+
+// Writes both faces and the report, and returns a line that says so. The last export is removed
+// first and the report is written last, so a failure never leaves an old PASS among new files.
+pub fn Workspace.export(self, found: Review) -> Text fails Failure {
+  top: Path = "{@folder}/{@name}-top.svg"
+  bottom: Path = "{@folder}/{@name}-bottom.svg"
+  connections: Path = "{@folder}/{@name}-report.txt"
+  {
+    io.make_folders(@folder)
+    for path in [connections, top, bottom] { io.remove(path) }
+    io.save(top, drawing.svg(found, :top, @name))
+    io.save(bottom, drawing.svg(found, :bottom, @name))
+    io.save(connections, report.write(found, @name))
+  } catch e {
+    fail Failure { message: "Not exported: {e}" }
+  }
+
+  "{found.verdict()}: exported both faces and {connections.display()}"
+}
