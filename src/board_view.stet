@@ -47,9 +47,10 @@ fn Window.y(self, row: Int) -> Int { top_margin + brick_height * (row - @first.r
 pub fn draw(edit frame: Frame, state: App, side: Side) {
   window = Window.around(state.cursor, state.layout().extent(), frame)
   draw_rulers(edit frame, window)
-  draw_walls(edit frame, window, state, side)
+  warnings = warnings_for(state)
+  draw_walls(edit frame, window, state, side, warnings)
   for spot in window.block().spots() { draw_spot(edit frame, window, state, side, spot) }
-  draw_voltages(edit frame, window, state, side)
+  draw_voltages(edit frame, window, state, side, warnings)
   flag_problems(edit frame, window, state, side)
 }
 
@@ -104,8 +105,7 @@ fn warnings_for(state: App) -> Warnings {
 
 // Draws a wall wherever a plate ends. Each turn of the loop takes the point where four half bricks
 // meet, and draws it with what lies below it and to its right.
-fn draw_walls(edit frame: Frame, window: Window, state: App, side: Side) {
-  warnings = warnings_for(state)
+fn draw_walls(edit frame: Frame, window: Window, state: App, side: Side, warnings: Warnings) {
   for row in window.first.row..=window.last.row + 1 {
     for across in 2 * window.first.column - 2..=2 * window.last.column + 1 {
       above_left = plate_covering(state, side, row - 1, across)
@@ -124,6 +124,7 @@ fn draw_walls(edit frame: Frame, window: Window, state: App, side: Side) {
       if above != below {
         wall = warnings.get((above, below)) else Wall.plain
         frame.put(x + 1, y, wall.level.repeat(half_width - 1), wall.style)
+        if corner == Wall.plain.level { frame.put(x, y, wall.level, wall.style) }
       }
 
       if below_left != below and row <= window.last.row {
@@ -180,26 +181,46 @@ fn plate_style(state: App, plate: PlateId?) -> Style {
   Style { color: :numbered(231), background: :numbered(color) }
 }
 
-// Labels each plate in view. The label goes between two of its rows if there's room, or else in its
-// top wall, like a title.
-fn draw_voltages(edit frame: Frame, window: Window, state: App, side: Side) {
+const upward = [Direction.north_west, Direction.north_east]
+const downward = [Direction.south_west, Direction.south_east]
+
+// Labels each plate in view. A label that has to cover a warning takes on its colors.
+fn draw_voltages(edit frame: Frame, window: Window, state: App, side: Side, warnings: Warnings) {
   var visible = Map<PlateId, List<Spot>>()
   for spot in window.block().spots() {
     if state.layout().plate_at(side, spot) is some(id) { visible.get_or_insert(id, []).push(spot) }
   }
 
   for id, spots in visible {
-    spot = spots.first_where(each => is_covered_above(state, id, each)) else spots[0]
+    (spot, is_below) = label_place(state, id, spots)
+    covered = plates_beside(state, side, spot, if is_below { downward } else { upward })
+      .filter_map(other => warnings.get((id, other)))
+      .max_by(wall => Int(wall))
+    style = covered?.style else Style { ..plate_style(state, id), bold: true }
     label = if state.review.volts(id) is some(volts) { short_volts(volts) } else { "?V" }
-    style = Style { ..plate_style(state, id), bold: true }
-    frame.put(window.x(spot.across()) - label.size / 2, window.y(spot.row), label, style)
+    y = window.y(if is_below { spot.row + 1 } else { spot.row })
+    frame.put(window.x(spot.across()) - label.size / 2, y, label, style)
   }
 }
 
-fn is_covered_above(state: App, id: PlateId, spot: Spot) -> Bool {
-  [Direction.north_west, Direction.north_east].all(direction => {
-    spot.neighbor(direction) is some(next) and state.layout().plate_at(id.side, next) == id
-  })
+// A spot, and whether the label goes below it and not above. The best place is between two of the
+// plate's own rows, and the next best is in a wall that no other plate shares.
+fn label_place(state: App, id: PlateId, spots: [Spot]) -> (Spot, Bool) {
+  inner =
+    spots.first_where(spot => plates_beside(state, id.side, spot, upward).all(other => other == id))
+  if inner is some(spot) { return (spot, false) }
+  for (is_below, directions) in [(false, upward), (true, downward)] {
+    free = spots.first_where(
+      spot => plates_beside(state, id.side, spot, directions).all(other => other is none)
+    )
+    if free is some(spot) { return (spot, is_below) }
+  }
+
+  (spots[0], false)
+}
+
+fn plates_beside(state: App, side: Side, spot: Spot, directions: [Direction]) -> List<PlateId?> {
+  directions.map(direction => state.layout().plate_at(side, try spot.neighbor(direction)))
 }
 
 // A voltage in the width of one brick. It loses its V first, and then its decimal places.

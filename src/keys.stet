@@ -36,7 +36,7 @@ pub table action_for(key: Key) -> Action? {
 }
 
 pub const help = """
-  Arrows, h j k l  Move. 7 9 1 3 move along the diagonals, as on a keypad.
+  Arrows, h j k l  Move. 7 9 1 3 move diagonally, as on a keypad.
   Tab              Go to the other face.
   v                Mark a block's corner, for c, C, f, x, p or e.
   c  C             Place a cell with its + end up, or down.

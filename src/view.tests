@@ -177,3 +177,15 @@ test "the report is of the drawing as it is now, and scrolls" {
   expect screen_of(good_pack(), "rrfr").contains("Result:    FAIL")
   expect screen_of(good_pack(), "r\x1b[F").contains("Voltages are nominal")
 }
+
+test "a label doesn't hide a wall that's too close" {
+  var drawn = folded_pack()
+  drawn.set_spacing(SpacingTable.parse("21.6, 1; 30, 1.5"))
+  expect shows(screen_of(drawn, "\t"), """
+    ╭─0V──┬7.2V───────┬14.4V╮
+    │>(-)!│ (+)◆  (-) │ (+)◆│
+    ╰──┬══┴━━┬━━━━━━━━┴──╮  ╰──╮
+    2   │ (+)!│ (-)◆  (+) │ (-) │
+       ╰28.8V┴21.6V──────┴─────╯
+    """)
+}
