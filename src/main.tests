@@ -150,3 +150,18 @@ test "an export that fails says so, and leaves no earlier report" with scenarios
     expect read_file("out/pack-report.txt") is none
   })
 }
+
+test "a save that's cut off leaves the old drawing or the new one" with scenarios {
+  scenarios.run(main, autostart: false, () => {
+    write_file("pack.json", layout_file.encode(good_pack()))
+    program = start()
+    press(program, "x", "11 cells")
+    simulate(() => {
+      program.type_text("w")
+      _ = program.wait_for_exit(2s)
+    })
+
+    count = cells_in("pack.json")
+    expect count == 11 or (count == 12 and not screen(program).contains("Saved."))
+  })
+}

@@ -1,5 +1,6 @@
 // A Session runs the view with no terminal.
 import ./layout { Layout }
+import ./layout_file
 import ./sketch { folded_pack, good_pack }
 import ./spacing_table { SpacingTable }
 
@@ -188,4 +189,27 @@ test "a label doesn't hide a wall that's too close" {
     2   │ (+)!│ (-)◆  (+) │ (-) │
        ╰28.8V┴21.6V──────┴─────╯
     """)
+}
+
+const any_key = "hjkl7913\tvcCfxppe+-tnuUsr?q\r\x1b5"
+
+type Columns = Int where 1 <= it <= 130
+type Rows = Int where 1 <= it <= 30
+
+test "any keys on any screen leave a drawing that can be saved, and undone" (
+  choices: List<u8>,
+  columns: Columns,
+  rows: Rows,
+) {
+  var state = App.new(good_pack(), "pack"), session = ui.Session.new((columns, rows))
+  for choice in choices.first_items(40) {
+    at = choice % any_key.size
+    session.send_keys(any_key[at..at + 1])
+    _ = session.render((edit provider) => with ui.View = edit provider { show(edit state) })
+    expect state.is_modified == (state.layout() != good_pack())
+  }
+
+  expect layout_file.decode(layout_file.encode(state.layout())) == state.layout()
+  for _ in 0..40 { state.act(:undo) }
+  expect state.layout() == good_pack() and state.review.passes
 }
