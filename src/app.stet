@@ -1,9 +1,10 @@
 // The state of the editor, and what the user can do to it. This module knows nothing about the
-// screen or about files.
+// screen or the disk.
 import ./design { Millimeters }
 import ./form { Form }
 import ./grid { Block, Direction, Spot }
 import ./layout { Layout, Orientation, PlateId, Side }
+import ./layout_file
 import ./report
 import ./review { Review }
 
@@ -33,6 +34,9 @@ pub type Dialog = settings | help | report | confirm_quit
 // What the App can't do by itself, and leaves for main.
 pub type Request = save | export | save_and_quit | quit
 
+// A layout in the undo history is kept as its file, which takes about a tenth of the memory.
+type Snapshot = Frozen<Text>
+
 // The large parts are Frozen, because the whole App is copied for each key.
 pub type App {
   pub readonly name: Text,
@@ -53,8 +57,8 @@ pub type App {
   pub notice: Text = "",
   pub request: Request? = none,
   saved: Frozen<Layout>,
-  past: List<Frozen<Layout>> = [],
-  future: List<Frozen<Layout>> = [],
+  past: List<Snapshot> = [],
+  future: List<Snapshot> = [],
 }
 
 pub fn App.new(take drawn: Layout, name: Str) -> App {
@@ -184,13 +188,13 @@ fn App.change_selection(edit self, change: fn(edit Layout, [Spot])) {
 // Makes `draft` the current layout, as one step that can be undone.
 fn App.commit(edit self, take draft: Layout) {
   if draft == @layout() { return }
-  @past.push(@review.layout)
+  @past.push(@snapshot())
   @future.clear()
-  @show(Frozen.of(draft))
+  @show(draft)
 }
 
-fn App.show(edit self, take drawn: Frozen<Layout>) {
-  @review = Frozen.of(Review.of(drawn))
+fn App.show(edit self, take drawn: Layout) {
+  @review = Frozen.of(Review.of(Frozen.of(drawn)))
   @is_modified = @layout() != @saved.value
   @shown_problem = none
 }
@@ -206,14 +210,20 @@ fn App.go_to_next_problem(edit self) {
   @shown_problem = index
 }
 
+fn App.snapshot(self) -> Snapshot { Frozen.of(layout_file.encode(@layout())) }
+
+fn App.restore(edit self, snapshot: Snapshot) {
+  @show(layout_file.decode(snapshot.value) catch e { panic("a snapshot doesn't read back: {e}") })
+}
+
 fn App.undo(edit self) {
   earlier = @past.pop() else return @notice.add("There's nothing to undo.")
-  @future.push(@review.layout)
-  @show(earlier)
+  @future.push(@snapshot())
+  @restore(earlier)
 }
 
 fn App.redo(edit self) {
   later = @future.pop() else return @notice.add("There's nothing to redo.")
-  @past.push(@review.layout)
-  @show(later)
+  @past.push(@snapshot())
+  @restore(later)
 }
