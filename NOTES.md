@@ -12,3 +12,19 @@
 4. The voltage on a plate is the one that the drawing really gives it. If it has none, none is shown.
 5. An export shows the drawing as it is, with its true cell count and verdict.
 6. I don't lose my drawing: what I save comes back the same, and a file that can't be read is left alone.
+
+## Other rules
+- Rows and columns run from 1 to 999, and even rows sit half a pitch to the right. Lengths and voltages have two decimal places, and a number with more is refused.
+- A plate covers whole hexagonal spots, with or without cells, less its setback all round. So plates that adjoin are apart by their two setbacks. Where corners face each other, the gap is understated a little.
+- A setback is from 0.05 mm to a quarter of the pitch. Plates that are joined take the wider setback.
+- Plates are named T1, T2 … and B1, B2 … in reading order, so an edit can rename them.
+- The terminals are discovered, and not chosen. The lowest plate is 0 V.
+- A drawing also fails for the wrong number of groups, a fork in the chain, a separate part, or a plate that touches no cell.
+- Plates that cells join to a short show no voltage, and their gaps aren't judged until it's mended. A reversed cell in a group of several is also a short.
+- Separate parts each count from their own lowest plate. The gaps between them aren't judged.
+- The reversed cells are those that face against most of their chain. In a tie, either half may be named.
+- Each row of the spacing table needs a higher voltage than the last, and no smaller a gap. Nothing is interpolated between rows.
+- Taps are only placed once there's a single chain. Each goes as near as it can to the first or last row, unless it's been fixed.
+- The screen shows the bottom face as if seen through from above. Its export is seen from below, and so is mirrored.
+- A failing drawing can be exported, and every file says FAIL. An export replaces the last one of that name.
+- After Ctrl-C or a signal, unsaved changes go to NAME-unsaved-N.json, in the export folder. So does a save, if someone else has changed the file.
