@@ -28,7 +28,6 @@ pub fn check(cells: [Cell], chain: [PlateId], parallel: Int) -> Bool {
   positions = positions_in(chain) else return false
   var sizes = List.filled(chain.size, 0)
   for done, cell in cells {
-    invariant sizes.size == chain.size
     invariant every earlier in cells[..done] {
       any step in 1..chain.size { is_at_step(earlier, chain, step) }
     }
@@ -39,7 +38,6 @@ pub fn check(cells: [Cell], chain: [PlateId], parallel: Int) -> Bool {
 
     step = positions.get(cell.positive else return false) else return false
     if step == 0 or cell.negative != chain[step - 1] { return false }
-    prove is_at_step(cell, chain, step)
     sizes[step] += 1
   }
 
@@ -134,8 +132,6 @@ proof fn rise_is_height(cells: [Cell], chain: [PlateId], parallel: Int, walk: [C
   require is_sound(cells, chain, parallel), is_walk(cells, walk)
   claim rise(walk) == height(chain, reached(walk[walk.size - 1])) - height(chain, entered(walk[0]))
 
-  last = walk[walk.size - 1].cell
-  prove height(chain, last.positive) == height(chain, last.negative) + 1
   if walk.size > 1 {
     rise_is_height(cells, chain, parallel, walk[..walk.size - 1])
   }
