@@ -20,8 +20,7 @@ pub type Review {
 }
 
 pub fn Review.of(take drawn: Frozen<Layout>) -> Review {
-  claim result.layout.cells == drawn.cells
-    and circuit.is_wiring_of(result.circuit.cells, drawn.value)
+  claim identical(result.layout, drawn) and circuit.is_wiring_of(result.circuit.cells, drawn.value)
   claim if result.passes {
     result.chain is some(plates)
       and plates.size == drawn.design.series + 1
@@ -70,6 +69,8 @@ pub fn Review.verdict(self) -> Str {
 
 // A plate's nominal voltage, above the lowest plate that it's joined to.
 pub fn Review.volts(self, plate: PlateId) -> Volts? {
+  claim result?.units == @circuit.level(plate).map(level => level * @layout.design.cell_volts.units)
+
   @layout.design.volts_across(try @circuit.level(plate))
 }
 
