@@ -1,5 +1,8 @@
+import math { pi }
+import ./cutter { Cut, Picture, Piece }
+import ./design { Design, Millimeters }
 import ./layout { Layout }
-import ./sketch { folded_pack, good_pack, sketch }
+import ./sketch { Doodle, folded_pack, good_pack, sketch }
 import ./spacing_table { SpacingTable }
 
 fn picture(drawn: Layout, side: Side) -> Text { svg(Review.of(Frozen.of(drawn)), side, "a<b") }
@@ -45,4 +48,210 @@ test "a gap that fails is marked on its own face, and both faces say FAIL" {
   (top, bottom) = (picture(drawn, :top), picture(drawn, :bottom))
   expect top.count("<line") == 0 and bottom.count("<line") == 1
   expect top.contains("FAIL") and bottom.contains("FAIL")
+}
+
+// The rest of this file measures the pictures, since plates may be cut from them.
+
+// A picture has three decimal places, so a length between two of its points can be this far off.
+const rounding = 0.002
+
+// A picture, with where the grid lies on it. `origin` is worked out from the cells that it shows.
+data Measured { picture: Picture, side: Side, pitch: F64, origin: cutter.Point }
+
+fn Measured.of(drawn: Layout, side: Side) -> Measured {
+  var sheet = Measured {
+    picture: Picture.read(picture(drawn, side)),
+    side,
+    pitch: F64(drawn.design.pitch),
+    origin: cutter.Point { x: 0.0, y: 0.0 },
+  }
+
+  shown = average(sheet.picture.circles.map(circle => circle.center))
+  wanted = average(drawn.cells.keys().map(spot => sheet.center(spot)))
+  sheet.origin = cutter.Point { x: shown.x - wanted.x, y: shown.y - wanted.y }
+  sheet
+}
+
+fn average(points: [cutter.Point]) -> cutter.Point {
+  count = F64(points.size)
+  cutter.Point { x: points.sum(point => point.x) / count, y: points.sum(point => point.y) / count }
+}
+
+fn Measured.center(self, spot: Spot) -> cutter.Point {
+  columns = F64(spot.column) + if spot.row % 2 == 0 { 0.5 } else { 0.0 }
+  cutter.Point {
+    x: @origin.x + @pitch * if @side is :top { columns } else { -columns },
+    y: @origin.y + @pitch * F64(spot.row) * F64(3).sqrt() / 2.0,
+  }
+}
+
+// The point that's this many pitches from a spot's center, at an angle in twelfths of a turn.
+fn Measured.around(self, spot: Spot, twelfths: Int, pitches: F64) -> cutter.Point {
+  (center, angle, length) = (@center(spot), F64(twelfths) * pi / 6.0, pitches * @pitch)
+  cutter.Point { x: center.x + length * angle.cos(), y: center.y + length * angle.sin() }
+}
+
+fn Measured.is_near(self, point: cutter.Point, spot: Spot) -> Bool {
+  point.distance_to(@center(spot)) < @pitch / 2.0
+}
+
+// The sides of these spots' hexagons that no two of them share.
+fn Measured.border(self, spots: [Spot]) -> Piece {
+  to_corner = 1.0 / F64(3).sqrt()
+  var cuts = List<Cut>()
+  for spot in spots {
+    for way in 0..12 by 2 {
+      if spots.any(other => @is_near(@around(spot, way, 1.0), other)) { continue }
+      cuts.push(Cut {
+        from: @around(spot, way - 1, to_corner),
+        to: @around(spot, way + 1, to_corner),
+      })
+    }
+  }
+
+  Piece { cuts }
+}
+
+fn Measured.piece_at(self, spot: Spot) -> Piece {
+  [piece] = @picture.pieces.filter(each => each.covers(@center(spot)))
+    else panic("{spot} isn't under exactly one piece")
+  piece
+}
+
+fn Measured.words_at(self, spot: Spot) -> List<Text> {
+  @picture.labels.filter(label => @is_near(label.at, spot)).map(label => label.words)
+}
+
+fn Measured.has_room_for(self, point: cutter.Point, radius: F64) -> Bool {
+  radius < point.x < @picture.width - radius and radius < point.y < @picture.height - radius
+}
+
+fn Measured.check_cells(self, drawn: Layout) {
+  expect @picture.circles.size == drawn.cells.size
+  for spot, orientation in drawn.cells {
+    expect @picture.circles.any(can => can.center.distance_to(@center(spot)) < rounding)
+    pole = if (orientation is :upright) == (@side is :top) { "+" } else { "−" }
+    expect @words_at(spot).filter(words => words is "+" | "−") == [pole]
+  }
+
+  for can in @picture.circles {
+    expect can.radius < @pitch / 2.0 and @has_room_for(can.center, can.radius)
+  }
+}
+
+// Each plate is one piece, which covers just its own spots, and whose edge runs all the way round
+// at its setback from their border.
+fn Measured.check_metal(self, drawn: Layout) {
+  plates = drawn.face(@side).plates
+  expect @picture.pieces.size == plates.size
+  for plate in plates {
+    (piece, border, setback) = (@piece_at(plate.spots[0]), @border(plate.spots), F64(plate.setback))
+    for spot in drawn.cells.keys() + plates.flat_map(each => each.spots) {
+      expect piece.covers(@center(spot)) == plate.spots.has(spot)
+    }
+
+    for point in piece.edge_points() {
+      expect (cutter.least_distance(border.cuts, [point]) - setback).abs() < rounding
+      expect @has_room_for(point, 0.0)
+    }
+
+    for middle in border.cuts.map(cut => cut.point_at(0.5)) {
+      expect (cutter.least_distance(piece.cuts, [middle]) - setback).abs() < rounding
+      expect not piece.covers(middle)
+    }
+  }
+}
+
+// The gap that the report's table of neighbors gives for two plates.
+fn reported_gap(written: Str, first: PlateId, second: PlateId) -> F64? {
+  row = try written.lines().first_where(line => line.starts_with("{first} {second} "))
+  row.cut_text(" mm").0.words().last()?.to_float() else panic("no gap in {row}")
+}
+
+fn Measured.check_gaps(self, found: Review) {
+  (drawn, written) = (found.layout, report.write(found, "pack"))
+  plates = drawn.plate_ids().filter(id => id.side == @side)
+  pieces = plates.map(id => @piece_at(drawn.plate(id).spots[0]))
+  for second in plates {
+    for first in plates[..second.index] {
+      measured = pieces[first.index].gap_to(pieces[second.index])
+      gap = reported_gap(written, first, second) else {
+        expect measured > @pitch and drawn.spacing.rows.all(row => measured > F64(row.gap))
+        continue
+      }
+
+      // A sharp corner is cut back by 2 / √3 setbacks, of which the report counts one.
+      setbacks = F64(drawn.plate(first).setback + drawn.plate(second).setback)
+      expect -rounding < measured - gap < 0.155 * setbacks + 0.01 + rounding
+    }
+  }
+}
+
+fn Measured.check_marks(self, found: Review) {
+  for id in found.layout.plate_ids().filter(each => each.side == @side) {
+    piece = @piece_at(found.layout.plate(id).spots[0])
+    volts = if found.volts(id) is some(known) { known.text().without_trailing_zeros() } else { "?" }
+    names = @picture.labels.filter(label => label.words.ends_with(" V") and piece.covers(label.at))
+    expect names.map(label => label.words) == ["{id} {volts} V"]
+  }
+
+  taps = found.taps.filter(tap => tap.plate.side == @side)
+  expect @picture.labels.count(label => label.words.starts_with("◆")) == taps.size
+  expect taps.all(tap => @words_at(tap.spot).has("◆ V{tap.number}"))
+
+  failed = found.problems.filter(each => each.kind is :spacing and each.side == @side)
+  expect @picture.lines.size == failed.size
+  for each in failed {
+    across = Cut { from: @center(each.spots[0]), to: @center(each.spots[1]) }
+    expect @picture.lines.any(bar => {
+      bar.distance_to(across.point_at(0.5)) < rounding and across.distance_to(bar.from) < rounding
+    })
+  }
+}
+
+fn measure_both_faces(drawn: Layout) {
+  found = Review.of(Frozen.of(drawn))
+  for side in Side.all {
+    sheet = Measured.of(drawn, side)
+    sheet.check_cells(drawn)
+    sheet.check_metal(drawn)
+    sheet.check_gaps(found)
+    sheet.check_marks(found)
+  }
+}
+
+test "a pack is drawn to scale, with each mark in its place" {
+  var drawn = each(good_pack(), folded_pack())
+  drawn.set_spacing(SpacingTable.parse(each("21.6, 1; 30, 2", "5, 1")))
+  drawn.toggle_tap(:bottom, Spot { row: 2, column: 3 })
+  measure_both_faces(drawn)
+}
+
+test "holes, thin necks and facing corners are drawn to scale, at the ends of each range" {
+  shape = each(".aa/aba/.aa", "aaaaa/abbba/ab.ba/abbba/aaaaa", "ab/ab/ab/ab", "a.b/..../c..d/.e")
+  pitch = each(Millimeters(5), Millimeters.units(1837), Millimeters(200))
+  var drawn = sketch("+-/.+/..-", shape, shape)
+  drawn.set_design(Design { pitch })
+  extremes = [Millimeters.units(5), drawn.design.widest_setback()]
+  setbacks = [each(extremes), each(extremes)]
+  for id in drawn.plate_ids() { drawn.set_setback(id, setbacks[id.index % 2]) }
+  measure_both_faces(drawn)
+}
+
+test "the sheet reaches metal in the grid's far corner" {
+  var drawn = sketch("+", "", "")
+  for side in Side.all {
+    drawn.lay_plate(side, [Spot { row: 998, column: 999 }, Spot { row: 999, column: 999 }])
+    drawn.lay_plate(side, [Spot { row: 999, column: 998 }])
+  }
+
+  measure_both_faces(drawn)
+}
+
+test "any drawing is drawn to scale, and no gap is narrower than its report says" (doodle: Doodle) {
+  var drawn = doodle.layout()
+
+  // It takes a cell to find the grid on the sheet.
+  if drawn.cells.is_empty() { drawn.place_cells([Spot { row: 1, column: 1 }], :upright) }
+  measure_both_faces(drawn)
 }

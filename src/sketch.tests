@@ -1,9 +1,9 @@
 // Layouts for tests, written as pictures. Rows are separated by slashes. In `cells`, + and - are
 // the ends that face up. On a face, spots with the same letter are one plate. A dot is nothing.
-import ./design { Design }
-import ./grid { Spot }
-import ./layout { Layout, Side }
-import ./spacing_table { SpacingTable }
+import ./design { Design, Millimeters, Pitch }
+import ./grid { Block, Spot }
+import ./layout { Layout, Orientation, Side }
+import ./spacing_table { Gap, SpacingTable }
 
 fn marks(picture: Str) -> Map<Char, List<Spot>> {
   var found = Map<Char, List<Spot>>()
@@ -39,3 +39,33 @@ pub fn folded_pack() -> Layout {
   drawn.set_design(Design { series: 8, parallel: 1 })
   drawn
 }
+
+// Values for a test to generate, which make a small drawing with plates of any shape.
+pub data Doodle { pitch: Pitch, gap: Gap, spots: [[Marks; 4]; 4], setbacks: [Percent; 3] }
+
+// What's at one spot. Spots that adjoin and have the same paint are one plate.
+pub data Marks { cell: Orientation?, top: Paint?, bottom: Paint? }
+pub type Paint = red | green | blue
+
+// How far a paint's setback is from the narrowest to the widest.
+pub type Percent = Int where 0 <= it <= 100
+
+pub fn Doodle.layout(self) -> Layout {
+  var drawn = Layout.new()
+  drawn.set_spacing(SpacingTable.parse("1000, {@gap}"))
+  spots = Block { from: Spot { row: 1, column: 1 }, to: Spot { row: 4, column: 4 } }.spots()
+  for spot in spots {
+    if @at(spot).cell is some(orientation) { drawn.place_cells([spot], orientation) }
+  }
+
+  for paint in Paint.all {
+    setback = Millimeters.units(5 + (@pitch.units / 4 - 5) * @setbacks[Int(paint)] / 100)
+    drawn.set_design(Design { pitch: @pitch, setback })
+    drawn.lay_plate(:top, spots.filter(spot => @at(spot).top == paint))
+    drawn.lay_plate(:bottom, spots.filter(spot => @at(spot).bottom == paint))
+  }
+
+  drawn
+}
+
+fn Doodle.at(self, spot: Spot) -> Marks { @spots[spot.row - 1][spot.column - 1] }
