@@ -1,8 +1,12 @@
 // These tests run the real main on a simulated machine, with a terminal and a disk.
+import tasks
 import extra/tui
 import server/scenarios {
   HostProcess, becomes_true, read_file, run_command, start_command, write_file,
 }
+import ./drawing
+import ./grid { Spot }
+import ./report
 import ./sketch { good_pack }
 
 fn screen(program: HostProcess) -> Text {
@@ -108,6 +112,8 @@ test "it says so if there's no terminal" with scenarios {
   })
 }
 
+const parts: List<Text> = ["top.svg", "bottom.svg", "report.txt"]
+
 fn exported(part: Str) -> Text { read_file("out/pack-{part}") else "" }
 
 test "o exports the drawing as it is on the screen, saved or not" with scenarios {
@@ -116,7 +122,7 @@ test "o exports the drawing as it is on the screen, saved or not" with scenarios
     program = start("pack.json --out out")
     press(program, "o", "PASS: exported both faces and out/pack-report.txt")
     press(program, "xo", "FAIL: exported")
-    for part in ["top.svg", "bottom.svg", "report.txt"] {
+    for part in parts {
       expect exported(part).contains("FAIL") and exported(part).contains("11 cells")
     }
 
@@ -151,6 +157,66 @@ test "an export that fails says so, and leaves no earlier report" with scenarios
   })
 }
 
+const export_command = "pack.json --export --out out"
+
+// Exports a pack that passes, and then reverses one of its cells. Returns what each part of the
+// next export should hold.
+fn spoil_an_exported_pack() -> List<Text> {
+  var drawn = good_pack()
+  write_file("pack.json", layout_file.encode(drawn))
+  expect run_command(export_command).exit_code == 0
+  expect parts.all(part => exported(part).contains("PASS"))
+
+  drawn.flip_cells([Spot { row: 1, column: 1 }])
+  write_file("pack.json", layout_file.encode(drawn))
+  found = Review.of(Frozen.of(drawn))
+  [
+    drawing.svg(found, :top, "pack"),
+    drawing.svg(found, :bottom, "pack"),
+    report.write(found, "pack"),
+  ]
+}
+
+test "a part that can't be replaced doesn't leave an old PASS in the others" with scenarios {
+  scenarios.run(main, autostart: false, () => {
+    write_file("pack.json", layout_file.encode(good_pack()))
+    blocked = each(parts)
+    for part in parts {
+      write_file(
+        if part == blocked { "out/pack-{part}/in-the-way" } else { "out/pack-{part}" },
+        "PASS",
+      )
+    }
+
+    refused = run_command(export_command)
+    expect refused.exit_code == 2 and refused.stderr.contains("pack-{blocked}")
+    expect parts.filter(part => exported(part) != "") == []
+  })
+}
+
+test "an export to a full disk leaves no old PASS" with scenarios {
+  scenarios.run(main, autostart: false, () => {
+    _ = spoil_an_exported_pack()
+    for part in parts { write_file("out/pack-{part}", "PASS") }  // Removing these frees no room.
+    scenarios.main_host().edit_disk((edit disk) => disk.free_bytes = 0)
+    expect run_command(export_command).exit_code == 2
+    expect parts.filter(part => exported(part) != "") == []
+  })
+}
+
+test "an export that's cut off never mixes old parts with new ones" with scenarios {
+  scenarios.run(main, autostart: false, () => {
+    wanted = spoil_an_exported_pack()
+    earlier = parts.map(part => exported(part))
+    exit_code = simulate(() => run_command(export_command).exit_code)
+
+    left = parts.filter_map(part => read_file("out/pack-{part}"))
+    expect left.all(text => wanted.has(text)) or left.all(text => earlier.has(text))
+    expect exit_code != 0
+    if exit_code == 1 or exported("report.txt").contains("FAIL") { expect left == wanted }
+  })
+}
+
 test "a save that's cut off leaves the old drawing or the new one" with scenarios {
   scenarios.run(main, autostart: false, () => {
     write_file("pack.json", layout_file.encode(good_pack()))
@@ -163,5 +229,17 @@ test "a save that's cut off leaves the old drawing or the new one" with scenario
 
     count = cells_in("pack.json")
     expect count == 11 or (count == 12 and not screen(program).contains("Saved."))
+  })
+}
+
+test "two exports at once leave the whole of one or the other" with scenarios {
+  scenarios.run(main, autostart: false, () => {
+    write_file("pack.json", layout_file.encode(good_pack()))
+    write_file("strict.csv", "60, 2")
+    commands: List<Text> = [export_command, "{export_command} --spacing strict.csv"]
+    exit_codes =
+      simulate(only: [], () => tasks.map(commands, command => run_command(command).exit_code))
+    expect exit_codes == [0, 1]
+    expect ["PASS", "FAIL"].any(verdict => parts.all(part => exported(part).contains(verdict)))
   })
 }

@@ -88,15 +88,26 @@ pub fn Workspace.save_copy(self, drawn: Layout) -> Text fails Failure {
 
 fn Workspace.copy_path(self, number: Int) -> Path { "{@folder}/{@name}-unsaved-{number}.json" }
 
+// How long an export waits for another to finish. The largest grid takes about a quarter of this.
+const time_to_get_turn = 1m
+
 // Writes both faces and the report, and returns a line that says so. The last export is removed
 // first and the report is written last, so a failure never leaves an old PASS among new files.
 pub fn Workspace.export(self, found: Review) -> Text fails Failure {
-  top: Path = "{@folder}/{@name}-top.svg"
-  bottom: Path = "{@folder}/{@name}-bottom.svg"
-  connections: Path = "{@folder}/{@name}-report.txt"
+  // Nothing is written until all three old files are gone.
+  claim before io.save(_, _, _) {
+    was_removed(@part("top.svg"))
+      and was_removed(@part("bottom.svg"))
+      and was_removed(@part("report.txt"))
+  }
+
+  claim never uses files except [io.make_folders, io.lock, io.remove, io.save]
+
+  (top, bottom, connections) = (@part("top.svg"), @part("bottom.svg"), @part("report.txt"))
   {
     io.make_folders(@folder)
-    for path in [connections, top, bottom] { io.remove(path) }
+    _turn = io.lock("{@folder}/", time_to_get_turn)
+    remove_all([connections, top, bottom])
     io.save(top, drawing.svg(found, :top, @name))
     io.save(bottom, drawing.svg(found, :bottom, @name))
     io.save(connections, report.write(found, @name))
@@ -105,4 +116,28 @@ pub fn Workspace.export(self, found: Review) -> Text fails Failure {
   }
 
   "{found.verdict()}: exported both faces and {connections.display()}"
+}
+
+fn Workspace.part(self, ending: Str) -> Path { "{@folder}/{@name}-{ending}" }
+
+spec fn was_removed(path: Path) -> Bool { io.remove(path, _) returned _ }
+
+// This goes on past a file that can't be removed, since the others may say PASS.
+fn remove_all(paths: [Path]) {
+  claim every path in paths { io.remove(path, _) called }
+  claim if succeeds {
+    every path in paths { was_removed(path) }
+  }
+
+  var failure: io.Error? = none
+  for done, path in paths {
+    invariant every i in 0..done { io.remove(paths[i], _) called }
+    invariant if failure is none {
+      every i in 0..done { was_removed(paths[i]) }
+    }
+
+    io.remove(path) catch e { failure = e }
+  }
+
+  if failure is some(e) { fail e }
 }
