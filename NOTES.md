@@ -16,7 +16,7 @@
 ## Other rules
 - Rows and columns run from 1 to 999, and even rows sit half a pitch to the right. Lengths and voltages have two decimal places, and a number with more is refused.
 - A plate covers whole hexagonal spots, with or without cells, less its setback all round. So plates that adjoin are apart by their two setbacks. Where corners face each other, the gap is understated a little.
-- A setback is from 0.05 mm to a quarter of the pitch. Plates that are joined take the wider setback.
+- A setback is from 0.05 mm to a quarter of the pitch. Plates that are joined take the wider setback, and keep a fixed tap: the pen's plate's, if both have one.
 - Plates are named T1, T2 … and B1, B2 … in reading order, so an edit can rename them.
 - The terminals are discovered, and not chosen. The lowest plate is 0 V.
 - A drawing also fails for the wrong number of groups, a fork in the chain, a separate part, or a plate that touches no cell.

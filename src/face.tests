@@ -78,3 +78,120 @@ test "after any edits, each plate is one piece and each spot has one plate" (ste
     }
   }
 }
+
+test "joined plates keep a fixed tap, and if both have one, it's the pen's" {
+  (left, right) = (Spot { row: 1, column: 1 }, Spot { row: 1, column: 4 })
+  (ours, theirs, kept) = each<(Spot?, Spot?, Spot?)>(
+    (none, some(right), some(right)),
+    (some(left), none, some(left)),
+    (some(left), some(right), some(left)),
+  )
+  var face = Face.of([Plate { ..strip([1, 2]), tap: ours }, Plate { ..strip([3, 4]), tap: theirs }])
+  face.extend(Spot { row: 1, column: 2 }, Spot { row: 1, column: 3 })
+  expect face.plates.map(plate => plate.tap) == [kept]
+}
+
+// The model has no plates, only the metal on each spot. Metal with the same `sheet` is one piece.
+data Metal { sheet: Int, setback: Setback, has_tap: Bool = false }
+data Model { metal: Map<Spot, Metal> = Map() }
+
+const new_sheet = -1
+
+fn Model.piece_at(self, spot: Spot) -> List<Spot> {
+  @metal.keys().filter(other => @metal[other].sheet == @metal.get(spot)?.sheet).sorted()
+}
+
+// Gives each piece of a sheet that's been cut a number of its own, in reading order.
+fn Model.renumber(edit self) {
+  var numbers = Map<Spot, Int>(), count = 0
+  for start in @metal.keys().sorted() {
+    if numbers.has(start) { continue }
+    var waiting: List<Spot> = [start]
+    while waiting.pop() is some(spot) {
+      if numbers.has(spot) or @metal.get(spot)?.sheet != @metal[start].sheet { continue }
+      numbers[spot] = count
+      waiting.append(Direction.all.filter_map(way => spot.neighbor(way)))
+    }
+
+    count += 1
+  }
+
+  for spot, edit metal in @metal { metal.sheet = numbers[spot] }
+}
+
+fn Model.extend(edit self, from: Spot, to: Spot) {
+  pen = @metal.get(from) else return
+  if not @metal.has(to) { @metal[to] = Metal { ..pen, has_tap: false } }
+  if @metal[to].sheet == pen.sheet { return }
+
+  (ours, theirs) = (@piece_at(from), @piece_at(to))
+  if ours.any(spot => @metal[spot].has_tap) {
+    for spot in theirs { @metal[spot].has_tap = false }
+  }
+
+  setback = max(pen.setback, @metal[to].setback)
+  for spot in ours + theirs {
+    @metal[spot] = Metal { ..@metal[spot], sheet: pen.sheet, setback }
+  }
+}
+
+fn Model.plates(self) -> List<Plate> {
+  sheets = Set.of(@metal.map((_, metal) => metal.sheet))
+  List.filled_by(sheets.size, sheet => {
+    spots = @metal.keys().filter(spot => @metal[spot].sheet == sheet).sorted()
+    Plate {
+      spots,
+      setback: @metal[spots[0]].setback,
+      tap: spots.first_where(spot => @metal[spot].has_tap),
+    }
+  })
+}
+
+type Edit = draw(Step) | toggle_tap(Point) | trim(Point, Setback)
+
+fn apply_to_both(edit face: Face, edit model: Model, change: Edit) {
+  match change {
+    :draw(:lay(a, b)) => {
+      spots = Block { from: a.spot(), to: b.spot() }.spots()
+      face.lay(Plate { spots, setback: 0.5 })
+      for spot in spots { model.metal[spot] = Metal { sheet: new_sheet, setback: 0.5 } }
+    }
+    :draw(:erase(a, b)) => {
+      spots = Block { from: a.spot(), to: b.spot() }.spots()
+      face.erase(spots)
+      model.metal.retain((spot, _) => not spots.has(spot))
+    }
+    :draw(:extend(a, way)) => if a.spot().neighbor(way) is some(next) {
+      face.extend(a.spot(), next)
+      model.extend(a.spot(), next)
+    }
+    :toggle_tap(a) => {
+      face.toggle_tap(a.spot())
+      for spot in model.piece_at(a.spot()) {
+        model.metal[spot].has_tap = spot == a.spot() and not model.metal[spot].has_tap
+      }
+    }
+    :trim(a, setback) => {
+      if face.owner(a.spot()) is some(index) { face.set_setback(index, setback) }
+      for spot in model.piece_at(a.spot()) { model.metal[spot].setback = setback }
+    }
+  }
+
+  model.renumber()
+}
+
+test "any edits leave the plates, setbacks and taps that the model has" (changes: List<Edit>) {
+  var face = Face.new(), model = Model {}
+
+  // Each column starts as a plate, and two have taps, so that a short run can join them.
+  for column in 1..=4 {
+    (top, bottom) = (Point { row: 1, column }, Point { row: 4, column })
+    apply_to_both(edit face, edit model, :draw(:lay(top, bottom)))
+    if column <= 2 { apply_to_both(edit face, edit model, :toggle_tap(bottom)) }
+  }
+
+  for change in changes.first_items(30) {
+    apply_to_both(edit face, edit model, change)
+    expect face.plates == model.plates()
+  }
+}
