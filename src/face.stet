@@ -1,15 +1,28 @@
 // The plates on one face of the module.
-import graph
 import ./design { Setback }
-import ./grid { Direction, Spot }
+import ./grid { Spot }
+import ./pieces { Owners, has_whole_pieces, is_one_piece }
 
 // A plate covers whole spots, whether or not they hold cells. `tap` is where the engineer wants its
 // measuring tap.
 pub data Plate { spots: List<Spot>, setback: Setback, tap: Spot? = none }
 
-// Each plate is one connected piece, and no two share a spot. They're kept in reading order, so a
-// drawing has the same names for its plates however it was made.
-pub type Face { pub readonly plates: List<Plate> = [], owners: Map<Spot, Size> = Map() }
+// The plates are kept in reading order, so a drawing has the same names for them however it was
+// made.
+pub type Face { pub readonly plates: List<Plate> = [], owners: Owners = Map() }
+  // `owners` says just what `plates` does, so no two plates share a spot.
+  claim is_index_of(@owners, @plates)
+  // Each plate is one piece of metal, and a tap that's fixed is on it.
+  claim every plate in @plates { is_one_piece(plate.spots) }
+  claim every plate in @plates {
+    if plate.tap is some(spot) { plate.spots.has(spot) }
+  }
+
+spec fn is_index_of(owners: Owners, plates: [Plate]) -> Bool {
+  (every index, plate in plates {
+    every spot in plate.spots { owners.get(spot) == index }
+  }) and (every spot, index in owners { index < plates.size and plates[index].spots.has(spot) })
+}
 
 pub fn Face.new() -> Face { Face {} }
 
@@ -20,27 +33,32 @@ pub fn Face.of(drawn: [Plate]) -> Face {
     for spot in plate.spots { paint[spot] = index }
   }
 
-  var face = Face {}
+  var plates = List<Plate>(), owners = Map<Spot, Size>()
   for start in paint.keys().sorted() {
-    if face.owners.has(start) { continue }
-    piece = graph.reachable([start], spot => neighbors_with_same_paint(paint, spot))
-    for spot in piece { face.owners[spot] = face.plates.size }
+    invariant is_index_of(owners, plates) and has_whole_pieces(owners, paint)
+    invariant every plate in plates { is_one_piece(plate.spots) }
+    invariant every plate in plates {
+      if plate.tap is some(spot) { plate.spots.has(spot) }
+    }
+
+    if owners.has(start) { continue }
+    spots = pieces.assign(edit owners, paint, start, plates.size)
     whole = drawn[paint[start]]
-    tap = if whole.tap is some(chosen) and piece.has(chosen) { whole.tap } else { none }
-    face.plates.push(Plate { spots: piece.keys().sorted(), setback: whole.setback, tap })
+    tap = if whole.tap is some(chosen) and spots.has(chosen) { whole.tap } else { none }
+    plates.push(Plate { spots, setback: whole.setback, tap })
   }
 
-  face
-}
-
-fn neighbors_with_same_paint(paint: Map<Spot, Size>, spot: Spot) -> List<Spot> {
-  Direction.all
-    .filter_map(direction => spot.neighbor(direction))
-    .filter(next => paint.get(next) == paint.get(spot))
+  Face { plates, owners }
 }
 
 // The position in `plates` of the plate that covers this spot.
-pub fn Face.owner(self, spot: Spot) -> Size? { @owners.get(spot) }
+pub fn Face.owner(self, spot: Spot) -> Size? {
+  claim every index: Size {
+    (result == index) == (index < @plates.size and @plates[index].spots.has(spot))
+  }
+
+  @owners.get(spot)
+}
 
 // Lays a new plate, in place of any metal that was on its spots.
 pub fn Face.lay(edit self, take plate: Plate) { self = Face.of(@plates + [plate]) }

@@ -1,4 +1,4 @@
-import ./grid { Block }
+import ./grid { Block, Direction }
 
 type Near = Int where 1 <= it <= 4
 data Point { row: Near, column: Near }
@@ -49,7 +49,7 @@ test "pieces keep their setback, and joined plates take the wider one" {
   expect outline(face) == "[[1, 2], [4]]" and face.plates.all(plate => plate.setback == 2)
 }
 
-fn is_one_piece(spots: [Spot]) -> Bool {
+fn is_connected(spots: [Spot]) -> Bool {
   var reached = Set.of(spots.first_items(1))
   for _ in spots {
     for spot in spots {
@@ -74,7 +74,7 @@ test "after any edits, each plate is one piece and each spot has one plate" (ste
 
     expect face.owners.size == face.plates.sum(plate => plate.spots.size)
     for index, plate in face.plates {
-      expect is_one_piece(plate.spots) and plate.spots.all(spot => face.owner(spot) == index)
+      expect is_connected(plate.spots) and plate.spots.all(spot => face.owner(spot) == index)
     }
   }
 }

@@ -41,11 +41,34 @@ pub fn Spot.across(self) -> Int { 2 * @column - @row % 2 }
 
 // The spot that covers the half pitch to the left of `across`.
 pub fn Spot.covering(row: Int, across: Int) -> Spot? {
+  claim every spot: Spot {
+    (result == spot) == (spot.row == row and spot.across() <= across <= spot.across() + 1)
+  }
+
   Spot.at(row, (across + row.floor_mod(2)).floor_div(2))
 }
 
 pub fn Spot.neighbor(self, direction: Direction) -> Spot? {
   Spot.covering(@row + direction.rows, @across() + direction.halves)
+}
+
+// How many half pitches `to` is to the right of `from`.
+pub spec fn halves_between(from: Spot, to: Spot) -> Int {
+  2 * (to.column - from.column)
+    + (if to.row % 2 == 0 { 1 } else { 0 })
+    - (if from.row % 2 == 0 { 1 } else { 0 })
+}
+
+// The two spots share a side.
+pub spec fn adjoin(a: Spot, b: Spot) -> Bool {
+  (rows, halves) = (b.row - a.row, halves_between(a, b))
+  if rows == 0 { halves is -2 | 2 } else { rows is -1 | 1 and halves is -1 | 1 }
+}
+
+pub fn Spot.neighbors(self) -> List<Spot> {
+  claim every other: Spot { result.has(other) == adjoin(self, other) }
+
+  Direction.all.filter_map(direction => @neighbor(direction))
 }
 
 // The rectangle of spots that has these two corners.
