@@ -6,6 +6,7 @@
 import ./design { Millimeters, Pitch }
 import ./grid { Direction, Spot }
 import ./layout { Layout, PlateId }
+import ./tiles
 
 // `first` is the earlier plate of its face, and `spots` is where the two come closest.
 pub data Pair { first: PlateId, second: PlateId, gap: Millimeters, spots: (Spot, Spot) }
@@ -53,27 +54,10 @@ fn later_offsets(pitch: Pitch, reach: Millimeters) -> List<Offset> {
   for rows in 0..=bound {
     for halves in -bound..=bound {
       if (rows + halves) % 2 != 0 or (rows == 0 and halves <= 0) { continue }
-      distance = tile_distance(pitch, rows, halves.abs())
+      distance = tiles.measure(pitch, rows, halves.abs())
       if distance <= reach { offsets.push(Offset { rows, halves, distance }) }
     }
   }
 
   offsets
-}
-
-// The distance between two tiles is that from one's center to a hexagon of twice the size around
-// the other's. Its square is a whole number of twelfths of a square pitch, so only the root is
-// rounded, and that's rounded down.
-fn tile_distance(pitch: Pitch, rows: Int, halves: Int) -> Millimeters {
-  twelfths = if rows == 0 {
-    3 * (halves - 2).pow(2)  // Across the upright flats.
-  } else if rows == halves {
-    12 * (rows - 1).pow(2)  // Across the slanted flats.
-  } else if rows < halves {
-    3 * (halves - 2).pow(2) + (3 * rows - 2).pow(2)  // From a corner at the side.
-  } else {
-    3 * halves.pow(2) + (3 * rows - 4).pow(2)  // From the lowest corner.
-  }
-
-  Millimeters.units((pitch.units.pow(2) * twelfths / 12).isqrt())
 }
