@@ -96,13 +96,23 @@ pub fn Layout.face(self, side: Side) -> read Face {
   if side is :top { @top } else { @bottom }
 }
 
+// The spot is among those that are saved, measured and exported for this plate.
+pub spec fn Layout.covers(self, id: PlateId, spot: Spot) -> Bool {
+  plates = if id.side is :top { @top.plates } else { @bottom.plates }
+  id.index < plates.size and plates[id.index].spots.has(spot)
+}
+
 pub fn Layout.plate_at(self, side: Side, spot: Spot) -> PlateId? {
+  claim every id: PlateId { (result == id) == (id.side == side and @covers(id, spot)) }
+
   PlateId { side, index: try @face(side).owner(spot) }
 }
 
 pub fn Layout.plate(self, id: PlateId) -> read face.Plate { @face(id.side).plates[id.index] }
 
 pub fn Layout.plate_ids(self) -> List<PlateId> {
+  claim every id: PlateId { result.has(id) == (id.index < @face(id.side).plates.size) }
+
   Side.all.flat_map(side => List.filled_by(@face(side).plates.size, index => PlateId {
     side,
     index,

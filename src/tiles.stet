@@ -107,6 +107,45 @@ pub proof fn no_points_are_closer(
   )
 }
 
+// Tiles that are this many rows or half pitches apart are out of reach.
+pub proof fn is_out_of_reach(pitch: Pitch, rows: Int, halves: Int, reach: Int) {
+  require rows >= 0, reach >= 0
+
+  spec is_far = max(rows, max(halves, -halves)) > 2 * (reach / pitch.units + 3)
+  claim if is_far { distance_at(pitch, rows, halves) > reach }
+
+  if not is_far { return }
+  (pitches, across) = (reach / pitch.units + 1, max(halves, -halves))
+  (line, least) = (shortest_line(rows, across), least_twelfths(rows, across))
+  product_grows(2 * pitches, 2 * pitches, line.x, line.x)
+  product_grows(4 * pitches, 4 * pitches, line.y, line.y)
+  prove least == twelfths_of(line.x, line.y)
+  length_grows(pitch, 12 * pitches * pitches, least)
+  length_of_whole_pitches(pitch, pitches)
+}
+
+// Moving a tile one step toward another, along a row or down to the next, takes it no farther away.
+pub proof fn step_comes_closer(pitch: Pitch, rows: Int, halves: Int) {
+  require rows >= 0, halves >= 0, (rows + halves) % 2 == 0, rows > 1 or halves > 2
+  claim if halves > rows {
+    distance_at(pitch, rows, halves - 2) <= distance_at(pitch, rows, halves)
+  } else {
+    distance_at(pitch, rows - 1, halves - 1) <= distance_at(pitch, rows, halves)
+  }
+
+  (down, across) = if halves > rows {
+    (rows, halves - 2)
+  } else {
+    (rows - 1, max(halves - 1, 1 - halves))
+  }
+
+  (near, far) = (shortest_line(down, across), shortest_line(rows, halves))
+  product_grows(near.x, near.x, far.x, far.x)
+  product_grows(near.y, near.y, far.y, far.y)
+  prove twelfths_of(near.x, near.y) <= twelfths_of(far.x, far.y)
+  length_grows(pitch, least_twelfths(down, across), least_twelfths(rows, halves))
+}
+
 proof fn no_line_is_shorter(rows: Int, halves: Int, x: Int, y: Int, scale: Int) {
   require scale >= 1, (rows + halves) % 2 == 0, rows != 0 or halves != 0
   require is_on_tile(Vector { x, y }, 2 * scale)
@@ -159,6 +198,24 @@ proof fn length_is_rounded_down(pitch: Pitch, least: Int, actual: Int, scale: In
   prove found == root(area * least / 12)
   mul_monotonic(12 * found * found, area * least, scale * scale)
   mul_monotonic(least * scale * scale, actual, area)
+}
+
+proof fn length_grows(pitch: Pitch, fewer: Int, more: Int) {
+  require 0 <= fewer <= more
+  claim length(pitch, fewer) <= length(pitch, more)
+
+  area = pitch.units * pitch.units
+  product_grows(area, fewer, area, more)
+  root_is_greatest(area * more / 12, root(area * fewer / 12))
+}
+
+proof fn length_of_whole_pitches(pitch: Pitch, pitches: Int) {
+  require pitches >= 0
+  claim length(pitch, 12 * pitches * pitches) >= pitches * pitch.units
+
+  side = pitches * pitch.units
+  prove pitch.units * pitch.units * (12 * pitches * pitches) / 12 == side * side
+  root_is_greatest(side * side, side)
 }
 
 proof fn root_is_greatest(square: Int, side: Int) {

@@ -1,0 +1,157 @@
+// Why the search misses nothing, though it only looks forward, and only from the edges of a plate.
+part of neighbors
+
+// Where one tile is from another.
+spec data Step { rows: Int, halves: Int }
+
+spec fn Meeting.step(self) -> Step {
+  Step { rows: @there.row - @here.row, halves: halves_between(@here, @there) }
+}
+
+spec fn Step.is_forward(self) -> Bool { @rows > 0 or (@rows == 0 and @halves > 0) }
+
+// The search has to take this step.
+spec fn Step.is_due(self, pitch: Pitch, reach: Int) -> Bool {
+  @is_forward() and (@rows + @halves) % 2 == 0 and tiles.distance_at(pitch, @rows, @halves) <= reach
+}
+
+spec fn Step.matches(self, offset: Offset, pitch: Pitch) -> Bool {
+  offset.rows == @rows
+    and offset.halves == @halves
+    and offset.distance.units == tiles.distance_at(pitch, @rows, @halves)
+}
+
+spec fn Step.is_in(self, offsets: [Offset], pitch: Pitch) -> Bool {
+  any offset in offsets { @matches(offset, pitch) }
+}
+
+spec fn spans(offset: Offset, at: Meeting, drawn: Layout) -> Bool {
+  at.step().matches(offset, drawn.design.pitch)
+}
+
+spec fn is_in_sight(at: Meeting, drawn: Layout, offsets: [Offset]) -> Bool {
+  at.is_real(drawn) and at.step().is_in(offsets, drawn.design.pitch)
+}
+
+spec fn is_inner(drawn: Layout, id: PlateId, spot: Spot) -> Bool {
+  every next: Spot {
+    if adjoin(spot, next) { drawn.covers(id, next) }
+  }
+}
+
+spec fn is_looked_at(at: Meeting, drawn: Layout, offsets: [Offset]) -> Bool {
+  is_in_sight(at, drawn, offsets) and not is_inner(drawn, at.ours, at.here)
+}
+
+spec fn is_noted(at: Meeting, drawn: Layout, closest: Closest) -> Bool {
+  closest.get(at.plates()) is some(pair) and pair.gap.units <= at.gap(drawn)
+}
+
+spec fn has_looked_from(
+  id: PlateId,
+  spot: Spot,
+  drawn: Layout,
+  offsets: [Offset],
+  closest: Closest,
+) -> Bool {
+  every at: Meeting {
+    if at.ours == id and at.here == spot and is_in_sight(at, drawn, offsets) {
+      is_noted(at, drawn, closest)
+    }
+  }
+}
+
+spec fn is_keyed_by_plates(closest: Closest) -> Bool {
+  every plates, pair in closest { (pair.first, pair.second) == plates }
+}
+
+spec fn only_narrows(before: Closest, after: Closest) -> Bool {
+  (every plates, earlier in before { after.get(plates) is some(pair) and pair.gap <= earlier.gap })
+    and if is_keyed_by_plates(before) { is_keyed_by_plates(after) }
+}
+
+spec fn has_searched(closest: Closest, drawn: Layout, offsets: [Offset], reach: Int) -> Bool {
+  (every step: Step {
+    if step.is_due(drawn.design.pitch, reach) { step.is_in(offsets, drawn.design.pitch) }
+  })
+    and (every at: Meeting {
+      if is_looked_at(at, drawn, offsets) { is_noted(at, drawn, closest) }
+    })
+}
+
+// A meeting that leads backward is seen from its other end.
+proof fn nothing_is_missed(closest: Closest, drawn: Layout, offsets: [Offset], reach: Int) {
+  require has_searched(closest, drawn, offsets, reach), is_keyed_by_plates(closest)
+  claim misses_nothing(closest.values(), drawn, reach)
+
+  prove every at: Meeting {
+    if at.is_near(drawn, reach) { is_noted(at, drawn, closest) }
+  } by {
+    back = Meeting { ours: at.theirs, here: at.there, theirs: at.ours, there: at.here }
+    prove drawn.plate_at(at.ours.side, at.here) == at.ours
+    prove at.here != at.there
+    prove tiles.distance(drawn.design.pitch, at.here, at.there)
+      == tiles.distance(drawn.design.pitch, at.there, at.here)
+    if at.step().is_forward() {
+      walk_to_edge(closest, drawn, offsets, reach, at)
+    } else {
+      walk_to_edge(closest, drawn, offsets, reach, back)
+    }
+  }
+}
+
+// From the middle of a plate, each step toward the other tile stays on the plate and comes no
+// farther from it, until it gets to an edge, which the search did look from.
+proof fn walk_to_edge(closest: Closest, drawn: Layout, offsets: [Offset], reach: Int, at: Meeting) {
+  require has_searched(closest, drawn, offsets, reach),
+    at.is_near(drawn, reach),
+    at.step().is_forward()
+  decreases (at.step().rows, max(at.step().halves, -at.step().halves))
+  claim is_noted(at, drawn, closest)
+
+  if is_inner(drawn, at.ours, at.here) {
+    prove drawn.plate_at(at.ours.side, at.there) == at.theirs
+    next = Meeting { ..at, here: toward(at.here, at.there) }
+    comes_closer(drawn.design.pitch, at, next)
+    walk_to_edge(closest, drawn, offsets, reach, next)
+  } else {
+    prove at.step().is_due(drawn.design.pitch, reach)
+    prove is_looked_at(at, drawn, offsets)
+  }
+}
+
+// The next spot on the way to one that's later in reading order.
+spec fn toward(from: Spot, to: Spot) -> Spot {
+  (rows, halves) = (to.row - from.row, halves_between(from, to))
+  is_sideways = max(halves, -halves) > rows
+  changes_column = is_sideways or (halves > 0) == (from.row % 2 == 0)
+  Spot {
+    row: if is_sideways { from.row } else { one_closer(from.row, to.row) },
+    column: if changes_column { one_closer(from.column, to.column) } else { from.column },
+  }
+}
+
+spec fn one_closer(from: grid.Coordinate, to: grid.Coordinate) -> grid.Coordinate {
+  if from < to { from + 1 } else if from > to { from - 1 } else { from }
+}
+
+proof fn comes_closer(pitch: Pitch, at: Meeting, next: Meeting) {
+  require at.step().is_forward(), not adjoin(at.here, at.there)
+  require next.here == toward(at.here, at.there), next.there == at.there
+
+  spec far = at.step()
+  spec near = next.step()
+  claim adjoin(at.here, next.here) and near.is_forward()
+  claim near.rows < far.rows
+    or (near.rows == far.rows and max(near.halves, -near.halves) < max(far.halves, -far.halves))
+  claim tiles.distance(pitch, next.here, at.there) <= tiles.distance(pitch, at.here, at.there)
+
+  (wide, narrow) = (max(far.halves, -far.halves), max(near.halves, -near.halves))
+  prove if wide > far.rows {
+    near.rows == far.rows and narrow == wide - 2
+  } else {
+    near.rows == far.rows - 1 and narrow == max(wide - 1, 1 - wide)
+  }
+
+  tiles.step_comes_closer(pitch, far.rows, wide)
+}
