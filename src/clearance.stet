@@ -1,8 +1,8 @@
 // Judges each gap between neighboring plates by the voltage between those two plates.
 import ./circuit { Circuit }
 import ./design { Volts, format_length, format_volts }
-import ./layout { Layout }
-import ./neighbors { Pair }
+import ./layout { Layout, PlateId }
+import ./neighbors { Meeting, Pair }
 import ./problem { Problem }
 import ./spacing_table { Gap }
 
@@ -12,10 +12,25 @@ pub type Outcome = wide_enough(Gap) | too_narrow(Gap) | above_table | unjudged
 pub data Clearance { pair: Pair, volts: Volts?, outcome: Outcome }
 
 // The table allows this gap, for the difference between the two plates' levels.
+spec fn allows(drawn: Layout, found: Circuit, first: PlateId, second: PlateId, gap: Int) -> Bool {
+  found.level(first) is some(a)
+    and found.level(second) is some(b)
+    and drawn.spacing.allows(drawn.design.cell_volts.units * max(a - b, b - a), gap)
+}
+
 pub spec fn is_allowed(pair: Pair, drawn: Layout, found: Circuit) -> Bool {
-  found.level(pair.first) is some(a)
-    and found.level(pair.second) is some(b)
-    and drawn.spacing.allows(drawn.design.cell_volts.units * max(a - b, b - a), pair.gap)
+  allows(drawn, found, pair.first, pair.second, pair.gap.units)
+}
+
+// Take any two plates on a face, and any tile of each. Either the table allows the gap there, or
+// the tiles are more than a pitch apart, and farther than any of its rows asks for.
+pub spec fn is_well_spaced(drawn: Layout, found: Circuit) -> Bool {
+  every at: Meeting {
+    if at.is_near(drawn, drawn.design.pitch.units)
+        or (any row in drawn.spacing.rows { at.is_near(drawn, row.gap.units) }) {
+      allows(drawn, found, at.ours, at.theirs, at.gap(drawn))
+    }
+  }
 }
 
 pub fn judge(pair: Pair, drawn: Layout, found: Circuit) -> Clearance {

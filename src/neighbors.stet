@@ -56,15 +56,33 @@ pub spec fn misses_nothing(pairs: [Pair], drawn: Layout, reach: Int) -> Bool {
   }
 }
 
+// The pair's gap is the one at the spots that it names, and its plates are nowhere any closer.
+pub spec fn is_narrowest(pair: Pair, drawn: Layout, reach: Int) -> Bool {
+  (any at: Meeting { at.is_near(drawn, reach) and describes(pair, at, drawn) })
+    and every at: Meeting {
+      if at.is_real(drawn) and (pair.first, pair.second) == at.plates() {
+        pair.gap.units <= at.gap(drawn)
+      }
+    }
+}
+
+spec fn describes(pair: Pair, at: Meeting, drawn: Layout) -> Bool {
+  (pair.first, pair.second) == at.plates()
+    and pair.spots == (at.here, at.there)
+    and pair.gap.units == at.gap(drawn)
+}
+
 // The pairs whose tiles are no more than `reach` apart.
 pub fn within(drawn: Layout, reach: Millimeters) -> List<Pair> {
   proved require reach >= 0
   claim misses_nothing(result, drawn, reach.units)
+  claim every pair in result { is_narrowest(pair, drawn, reach.units) }
 
   offsets = later_offsets(drawn.design.pitch, reach)
   ids = drawn.plate_ids()
   var closest = Map<(PlateId, PlateId), Pair>()
   for done, id in ids {
+    invariant has_real_pairs(closest, drawn, offsets)
     invariant every at: Meeting {
       if ids[..done].has(at.ours) and is_looked_at(at, drawn, offsets) {
         is_noted(at, drawn, closest)
@@ -81,14 +99,15 @@ pub fn within(drawn: Layout, reach: Millimeters) -> List<Pair> {
 type Closest = Map<(PlateId, PlateId), Pair>
 
 fn look_from_plate(edit closest: Closest, drawn: Layout, id: PlateId, offsets: [Offset]) {
-  claim only_narrows(old closest, closest)
+  proved require are_exact(offsets, drawn.design.pitch) and has_real_pairs(closest, drawn, offsets)
+  claim only_narrows(old closest, closest) and has_real_pairs(closest, drawn, offsets)
   claim every at: Meeting {
     if at.ours == id and is_looked_at(at, drawn, offsets) { is_noted(at, drawn, closest) }
   }
 
   spots = drawn.plate(id).spots
   for done, spot in spots {
-    invariant only_narrows(old closest, closest)
+    invariant only_narrows(old closest, closest) and has_real_pairs(closest, drawn, offsets)
     invariant every at: Meeting {
       if at.ours == id and spots[..done].has(at.here) and is_looked_at(at, drawn, offsets) {
         is_noted(at, drawn, closest)
@@ -106,11 +125,13 @@ fn look_from_spot(
   spot: Spot,
   offsets: [Offset],
 ) {
-  claim only_narrows(old closest, closest)
+  proved require drawn.covers(id, spot)
+  proved require are_exact(offsets, drawn.design.pitch) and has_real_pairs(closest, drawn, offsets)
+  claim only_narrows(old closest, closest) and has_real_pairs(closest, drawn, offsets)
   claim has_looked_from(id, spot, drawn, offsets, closest)
 
   for done, offset in offsets {
-    invariant only_narrows(old closest, closest)
+    invariant only_narrows(old closest, closest) and has_real_pairs(closest, drawn, offsets)
     invariant has_looked_from(id, spot, drawn, offsets[..done], closest)
 
     pair = pair_at(drawn, id, spot, offset) else continue
@@ -127,12 +148,16 @@ fn is_surrounded(drawn: Layout, id: PlateId, spot: Spot) -> Bool {
 }
 
 fn pair_at(drawn: Layout, id: PlateId, spot: Spot, offset: Offset) -> Pair? {
+  proved require drawn.covers(id, spot) and is_exact(offset, drawn.design.pitch)
   claim every at: Meeting {
-    if at.ours == id and at.here == spot and at.is_real(drawn) and spans(offset, at, drawn) {
-      result is some(pair)
-        and (pair.first, pair.second) == at.plates()
-        and pair.gap.units == at.gap(drawn)
+    if at.ours == id and at.here == spot and spans(offset, at, drawn) {
+      result is some(pair) and describes(pair, at, drawn)
     }
+  }
+
+  claim if result is some(pair) {
+    at = meeting_of(pair, id)
+    spans(offset, at, drawn) and describes(pair, at, drawn)
   }
 
   there = try Spot.covering(spot.row + offset.rows, spot.across() + offset.halves)
@@ -146,6 +171,7 @@ fn pair_at(drawn: Layout, id: PlateId, spot: Spot, offset: Offset) -> Pair? {
 // The tiles in reach that come later in reading order. The earlier ones see this one in their turn.
 fn later_offsets(pitch: Pitch, reach: Millimeters) -> List<Offset> {
   proved require reach >= 0
+  claim are_exact(result, pitch) and every offset in result { offset.distance <= reach }
   claim every step: Step {
     if step.is_due(pitch, reach.units) { step.is_in(result, pitch) }
   }
@@ -160,11 +186,13 @@ fn later_offsets(pitch: Pitch, reach: Millimeters) -> List<Offset> {
 
   var offsets = List<Offset>()
   for rows in 0..=bound {
+    invariant are_exact(offsets, pitch) and every offset in offsets { offset.distance <= reach }
     invariant every step: Step {
       if step.is_due(pitch, reach.units) and step.rows < rows { step.is_in(offsets, pitch) }
     }
 
     for halves in -bound..=bound {
+      invariant are_exact(offsets, pitch) and every offset in offsets { offset.distance <= reach }
       invariant every step: Step {
         if step.is_due(pitch, reach.units)
             and (step.rows < rows or (step.rows == rows and step.halves < halves)) {

@@ -25,8 +25,17 @@ spec fn Step.is_in(self, offsets: [Offset], pitch: Pitch) -> Bool {
   any offset in offsets { @matches(offset, pitch) }
 }
 
+spec fn is_exact(offset: Offset, pitch: Pitch) -> Bool {
+  (offset.rows + offset.halves) % 2 == 0
+    and offset.distance.units == tiles.distance_at(pitch, offset.rows, offset.halves)
+}
+
+spec fn are_exact(offsets: [Offset], pitch: Pitch) -> Bool {
+  every offset in offsets { is_exact(offset, pitch) }
+}
+
 spec fn spans(offset: Offset, at: Meeting, drawn: Layout) -> Bool {
-  at.step().matches(offset, drawn.design.pitch)
+  at.is_real(drawn) and at.step().matches(offset, drawn.design.pitch)
 }
 
 spec fn is_in_sight(at: Meeting, drawn: Layout, offsets: [Offset]) -> Bool {
@@ -61,13 +70,21 @@ spec fn has_looked_from(
   }
 }
 
-spec fn is_keyed_by_plates(closest: Closest) -> Bool {
-  every plates, pair in closest { (pair.first, pair.second) == plates }
+spec fn meeting_of(pair: Pair, ours: PlateId) -> Meeting {
+  theirs = if pair.first == ours { pair.second } else { pair.first }
+  Meeting { ours, here: pair.spots.0, theirs, there: pair.spots.1 }
+}
+
+spec fn has_real_pairs(closest: Closest, drawn: Layout, offsets: [Offset]) -> Bool {
+  every plates, pair in closest {
+    (pair.first, pair.second) == plates and any at: Meeting {
+      is_in_sight(at, drawn, offsets) and describes(pair, at, drawn)
+    }
+  }
 }
 
 spec fn only_narrows(before: Closest, after: Closest) -> Bool {
-  (every plates, earlier in before { after.get(plates) is some(pair) and pair.gap <= earlier.gap })
-    and if is_keyed_by_plates(before) { is_keyed_by_plates(after) }
+  every plates, earlier in before { after.get(plates) is some(pair) and pair.gap <= earlier.gap }
 }
 
 spec fn has_searched(closest: Closest, drawn: Layout, offsets: [Offset], reach: Int) -> Bool {
@@ -81,8 +98,10 @@ spec fn has_searched(closest: Closest, drawn: Layout, offsets: [Offset], reach: 
 
 // A meeting that leads backward is seen from its other end.
 proof fn nothing_is_missed(closest: Closest, drawn: Layout, offsets: [Offset], reach: Int) {
-  require has_searched(closest, drawn, offsets, reach), is_keyed_by_plates(closest)
+  require has_searched(closest, drawn, offsets, reach), has_real_pairs(closest, drawn, offsets)
+  require every offset in offsets { offset.distance.units <= reach }
   claim misses_nothing(closest.values(), drawn, reach)
+  claim every pair in closest.values() { is_narrowest(pair, drawn, reach) }
 
   prove every at: Meeting {
     if at.is_near(drawn, reach) { is_noted(at, drawn, closest) }

@@ -35,6 +35,8 @@ pub fn Review.of(take drawn: Frozen<Layout>) -> Review {
     }
   }
 
+  claim if result.passes { clearance.is_well_spaced(drawn.value, result.circuit) }
+
   found = Circuit.of(drawn.value)
   chain = found.chain()
   clearances =

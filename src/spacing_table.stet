@@ -69,14 +69,16 @@ pub fn SpacingTable.written(self) -> Text {
 }
 
 // Some row vouches for this gap, at this voltage or a higher one.
-pub spec fn SpacingTable.allows(self, hundredths_of_volts: Int, gap: Millimeters) -> Bool {
-  any row in @rows { hundredths_of_volts <= row.up_to.units and row.gap <= gap }
+pub spec fn SpacingTable.allows(self, hundredths_of_volts: Int, hundredths_of_mm: Int) -> Bool {
+  any row in @rows {
+    hundredths_of_volts <= row.up_to.units and row.gap.units <= hundredths_of_mm
+  }
 }
 
 // Returns none for a voltage that's above the last row, since nothing says what's safe there.
 pub fn SpacingTable.required_gap(self, volts: Volts) -> Gap? {
   claim every gap: Millimeters {
-    (result is some(needed) and needed <= gap) == @allows(volts.units, gap)
+    (result is some(needed) and needed <= gap) == @allows(volts.units, gap.units)
   }
 
   @rows[try @rows.find_where(row => volts <= row.up_to)].gap
