@@ -1,5 +1,5 @@
 import ./grid { Block }
-import ./sketch { sketch }
+import ./sketch { Doodle, sketch }
 
 const small_file = """
   \{
@@ -90,4 +90,8 @@ test "any drawing comes back the same" (chosen: Design, rules: SpacingTable, ste
   }
 
   expect decode(encode(drawn)) == drawn
+}
+
+test "plates of any shape come back, each with its own setback" (doodle: Doodle) {
+  expect decode(encode(doodle.layout())) == doodle.layout()
 }

@@ -85,6 +85,70 @@ test "two people who edit one file don't overwrite each other" with scenarios {
   })
 }
 
+test "a file is saved again and again, until someone else changes it" with scenarios {
+  scenarios.run(main, autostart: false, () => {
+    write_file("pack.json", layout_file.encode(good_pack()))
+    program = start()
+    for count in [11, 10] {
+      press(program, "lx", "{count} cells")
+      press(program, "w", "Saved.")
+      expect cells_in("pack.json") == count
+    }
+
+    write_file("pack.json", "a colleague's")
+    press(program, "lxw", "Someone else changed")
+    expect read_file("pack.json") == "a colleague's" and cells_in("pack-unsaved-1.json") == 9
+  })
+}
+
+test "Esc goes back from quitting, with the changes still there" with scenarios {
+  scenarios.run(main, autostart: false, () => {
+    program = start()
+    press(program, "cq", "Save your changes?")
+    press(program, "\x1blc", "2 cells")
+    expect finish(program, "qy") == 0 and cells_in("pack.json") == 2
+  })
+}
+
+test "a table from --spacing is a change that can be saved" with scenarios {
+  scenarios.run(main, autostart: false, () => {
+    write_file("pack.json", layout_file.encode(good_pack()))
+    write_file("team.csv", "60, 2")
+    program = start("pack.json --spacing team.csv")
+    press(program, "q", "Save your changes?")
+    expect finish(program, "y") == 0 and read_file("pack.json")?.contains(`"60, 2"`) == true
+  })
+}
+
+test "Ctrl-C makes a copy just when the drawing differs from the saved one" with scenarios {
+  scenarios.run(main, autostart: false, () => {
+    (typed, copied) = each(("u", some(12)), ("", none), ("uU", none))
+    write_file("pack.json", layout_file.encode(good_pack()))
+    program = start()
+    press(program, "xw", "Saved.")
+    expect finish(program, "{typed}\x03") == 130
+    expect cells_in("pack.json") == 11 and cells_in("pack-unsaved-1.json") == copied
+  })
+}
+
+test "if Ctrl-C can't make a copy, it prints the drawing" with scenarios {
+  scenarios.run(main, autostart: false, () => {
+    write_file("out", "not a folder")
+    program = start("pack.json --out out")
+    press(program, "clC", "2 cells")
+    expect finish(program, "\x03") == 2 and program.terminal_output().contains(`"+-"`)
+  })
+}
+
+test "a layout that we may not read isn't taken for a new one" with scenarios {
+  scenarios.run(main, autostart: false, () => {
+    write_file("pack.json", layout_file.encode(good_pack()))
+    scenarios.main_host().edit_disk((edit disk) => disk.denied = ["pack.json"])
+    refused = run_command("pack.json")
+    expect refused.exit_code == 2 and refused.stderr.contains("can't read the layout")
+  })
+}
+
 test "a save that fails doesn't quit" with scenarios {
   scenarios.run(main, autostart: false, () => {
     program = start("missing/pack.json")
@@ -154,6 +218,13 @@ test "an export that fails says so, and leaves no earlier report" with scenarios
     refused = run_command("pack.json --export --out out")
     expect refused.exit_code == 2 and refused.stderr.contains("Not exported")
     expect read_file("out/pack-report.txt") is none
+  })
+}
+
+test "o says so if it couldn't export" with scenarios {
+  scenarios.run(main, autostart: false, () => {
+    write_file("out", "not a folder")
+    press(start("pack.json --out out"), "o", "Not exported")
   })
 }
 
