@@ -36,6 +36,7 @@ test "a wide screen shows both faces" {
 test "edits are undone and redone, and one that changes nothing isn't a step" {
   expect screen_after("clccu").contains("1 cell")
   expect screen_after("clcuuU").contains("1 cell")
+  expect screen_after("clcuUu").contains("1 cell")
   expect screen_after("cuCU").contains("nothing to redo")
   expect screen_after("fu").contains("nothing to undo")
 }
@@ -142,6 +143,17 @@ test "t moves a plate's tap to the cursor" {
   expect screen.contains(">(-)◆") and screen.contains("tap V1 at r2c2") and screen.count("◆") == 2
 }
 
+test "the pen and t work on the face that's shown" {
+  expect screen_after("\tpl").contains("r1c2  B1:")
+  expect screen_of(good_pack(), "\tjlt").contains("tap V2 at r2c2")
+  expect screen_of(good_pack(), "\tjlt\t").contains("tap V1 at r1c1")
+}
+
+test "the plate at the cursor has its own voltage, or none in a short" {
+  expect screen_of(good_pack(), "ll").contains("r1c3  T2: 10.8 V,")
+  expect screen_of(good_pack(), "llf").contains("r1c3  T2: no voltage,")
+}
+
 const clear_field = "\x15"
 
 test "the settings change what's intended, as one step that can be undone" {
@@ -149,6 +161,12 @@ test "the settings change what's intended, as one step that can be undone" {
   screen = screen_of(good_pack(), typed)
   expect screen.contains("FAIL") and screen.contains("4S3P, 14.6 V (intended 2S6P)")
   expect screen_of(good_pack(), typed + "u").contains("PASS")
+}
+
+test "the setback in the settings goes to new plates only" {
+  typed = "s\t\t\t\t{clear_field}1.25\r"
+  expect screen_of(good_pack(), typed).contains("setback 0.5 mm")
+  expect screen_of(good_pack(), typed + "llllp").contains("setback 1.25 mm")
 }
 
 test "the spacing table is typed in the settings" {
