@@ -139,6 +139,19 @@ fn Measured.check_cells(self, drawn: Layout) {
   }
 }
 
+// A column's name is above its spot in the first row, and a row's is level with it.
+fn Measured.check_rulers(self, drawn: Layout) {
+  for spot, _ in drawn.cells {
+    (x, y) = (@center(Spot { ..spot, row: 1 }).x, @center(spot).y)
+    expect @picture.labels.any(
+      label => label.words == "c{spot.column}" and (label.at.x - x).abs() < rounding
+    )
+    expect @picture.labels.any(
+      label => label.words == "r{spot.row}" and (label.at.y - y).abs() < @pitch / 4.0
+    )
+  }
+}
+
 // Each plate is one piece, which covers just its own spots, and whose edge runs all the way round
 // at its setback from their border.
 fn Measured.check_metal(self, drawn: Layout) {
@@ -214,6 +227,7 @@ fn measure_both_faces(drawn: Layout) {
   for side in Side.all {
     sheet = Measured.of(drawn, side)
     sheet.check_cells(drawn)
+    sheet.check_rulers(drawn)
     sheet.check_metal(drawn)
     sheet.check_gaps(found)
     sheet.check_marks(found)

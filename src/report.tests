@@ -1,6 +1,7 @@
 import ./design { Design }
+import ./grid { Spot }
 import ./layout { Layout }
-import ./sketch { sketch }
+import ./sketch { Doodle, sketch }
 import ./spacing_table { SpacingTable }
 
 fn report_on(take drawn: Layout, rules: Str = "15, 1") -> Text {
@@ -67,4 +68,51 @@ test "a gap that fails is marked" {
   drawn = sketch("-+/-+", "aa/aa", "ab/ab")
   expect report_on(drawn, "15, 2").contains("7.2 V    1 mm  2 mm   TOO CLOSE")
   expect report_on(drawn, "5, 1").contains("ABOVE THE TABLE")
+}
+
+// The rows under a section's headings, with one space between words.
+fn rows_of(text: Str, title: Str) -> List<Text> {
+  rest = text.cut_text("\n{title}\n").1 else return []
+  rest.cut_text("\n\n").0.lines()[1..].map(line => line.words().list().join(" "))
+}
+
+test "the report says what the drawing makes, and not what was intended" {
+  expect report_on(sketch("+++-", "aaaa", "aaab")).contains("2S of 1 to 3 cells, 7.2 V")
+  expect report_on(sketch("+++", "aaa", "aaa")).contains("1S3P, 3.6 V")
+  expect report_on(sketch("+-+", "aab", "abb")).contains("3S1P, 10.8 V")
+}
+
+test "a fixed tap and the whole spacing table are listed" {
+  var drawn = sketch("-+/-+", "aa/aa", "ab/ab")
+  drawn.toggle_tap(:top, Spot { row: 2, column: 2 })
+  text = report_on(drawn, "15, 1; 60, 2.5")
+  expect rows_of(text, "Measuring taps")[1] == "V1 T1 top r2c2 3.6 V"
+  expect rows_of(text, "Spacing table") == ["15 V 1 mm", "60 V 2.5 mm"]
+}
+
+test "any report lists every plate, and each cell between the plates that it joins" (
+  doodle: Doodle,
+) {
+  drawn = doodle.layout()
+  found = Review.of(Frozen.of(drawn))
+  text = write(found, "pack")
+
+  plates = drawn.plate_ids().map(id => {
+    level = found.circuit.level(id)
+    volts = level.map(cells => format_volts(drawn.design.cell_volts * cells)) else "unknown"
+    "{id} {volts} {format_length(drawn.plate(id).setback)} {grid.names(drawn.plate(id).spots)}"
+  })
+
+  expect rows_of(text, "Plates") == plates
+
+  var between = Map<Text, List<Spot>>()
+  for spot in drawn.cells.keys().sorted() {
+    top = drawn.plate_at(:top, spot) else continue
+    bottom = drawn.plate_at(:bottom, spot) else continue
+    ends = if drawn.cells[spot] is :upright { "{bottom} {top}" } else { "{top} {bottom}" }
+    between.get_or_insert(ends, []).push(spot)
+  }
+
+  expect rows_of(text, "Parallel groups").sorted()
+    == between.map((ends, spots) => "{ends} {spots.size} {grid.names(spots)}").sorted()
 }
