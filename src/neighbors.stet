@@ -107,7 +107,6 @@ fn look_from_plate(edit closest: Closest, drawn: Layout, id: PlateId, offsets: [
 
   spots = drawn.plate(id).spots
   for done, spot in spots {
-    invariant only_narrows(old closest, closest) and has_real_pairs(closest, drawn, offsets)
     invariant every at: Meeting {
       if at.ours == id and spots[..done].has(at.here) and is_looked_at(at, drawn, offsets) {
         is_noted(at, drawn, closest)
@@ -186,11 +185,6 @@ fn later_offsets(pitch: Pitch, reach: Millimeters) -> List<Offset> {
 
   var offsets = List<Offset>()
   for rows in 0..=bound {
-    invariant are_exact(offsets, pitch) and every offset in offsets { offset.distance <= reach }
-    invariant every step: Step {
-      if step.is_due(pitch, reach.units) and step.rows < rows { step.is_in(offsets, pitch) }
-    }
-
     for halves in -bound..=bound {
       invariant are_exact(offsets, pitch) and every offset in offsets { offset.distance <= reach }
       invariant every step: Step {

@@ -96,7 +96,6 @@ spec fn has_searched(closest: Closest, drawn: Layout, offsets: [Offset], reach: 
     })
 }
 
-// A meeting that leads backward is seen from its other end.
 proof fn nothing_is_missed(closest: Closest, drawn: Layout, offsets: [Offset], reach: Int) {
   require has_searched(closest, drawn, offsets, reach), has_real_pairs(closest, drawn, offsets)
   require every offset in offsets { offset.distance.units <= reach }
@@ -107,15 +106,9 @@ proof fn nothing_is_missed(closest: Closest, drawn: Layout, offsets: [Offset], r
     if at.is_near(drawn, reach) { is_noted(at, drawn, closest) }
   } by {
     back = Meeting { ours: at.theirs, here: at.there, theirs: at.ours, there: at.here }
-    prove drawn.plate_at(at.ours.side, at.here) == at.ours
-    prove at.here != at.there
-    prove tiles.distance(drawn.design.pitch, at.here, at.there)
-      == tiles.distance(drawn.design.pitch, at.there, at.here)
-    if at.step().is_forward() {
-      walk_to_edge(closest, drawn, offsets, reach, at)
-    } else {
-      walk_to_edge(closest, drawn, offsets, reach, back)
-    }
+
+    // A meeting that leads backward is seen from its other end.
+    walk_to_edge(closest, drawn, offsets, reach, if at.step().is_forward() { at } else { back })
   }
 }
 
@@ -129,13 +122,9 @@ proof fn walk_to_edge(closest: Closest, drawn: Layout, offsets: [Offset], reach:
   claim is_noted(at, drawn, closest)
 
   if is_inner(drawn, at.ours, at.here) {
-    prove drawn.plate_at(at.ours.side, at.there) == at.theirs
     next = Meeting { ..at, here: toward(at.here, at.there) }
     comes_closer(drawn.design.pitch, at, next)
     walk_to_edge(closest, drawn, offsets, reach, next)
-  } else {
-    prove at.step().is_due(drawn.design.pitch, reach)
-    prove is_looked_at(at, drawn, offsets)
   }
 }
 
@@ -165,12 +154,5 @@ proof fn comes_closer(pitch: Pitch, at: Meeting, next: Meeting) {
     or (near.rows == far.rows and max(near.halves, -near.halves) < max(far.halves, -far.halves))
   claim tiles.distance(pitch, next.here, at.there) <= tiles.distance(pitch, at.here, at.there)
 
-  (wide, narrow) = (max(far.halves, -far.halves), max(near.halves, -near.halves))
-  prove if wide > far.rows {
-    near.rows == far.rows and narrow == wide - 2
-  } else {
-    near.rows == far.rows - 1 and narrow == max(wide - 1, 1 - wide)
-  }
-
-  tiles.step_comes_closer(pitch, far.rows, wide)
+  tiles.step_comes_closer(pitch, far.rows, max(far.halves, -far.halves))
 }

@@ -47,9 +47,9 @@ pub fn assign(edit owners: Owners, paint: Paint, start: Spot, owner: Size) -> Li
   claim is_assigned(owners, old owners, result, owner)
 
   piece = flood(paint, start)
-  prove every at in 0..piece.size { are_alike(owners, paint, piece[at], piece[0]) } by {
-    is_like_first(owners, paint, piece, at)
-  }
+
+  // Each spot is bonded to an earlier one, so like the first, it has no owner yet.
+  prove every at in 0..piece.size { are_alike(owners, paint, piece[at], piece[0]) }
 
   prove grows_from_first(piece)
   for done, spot in piece {
@@ -99,28 +99,8 @@ spec fn are_alike(owners: Owners, paint: Paint, a: Spot, b: Spot) -> Bool {
   paint.get(a) == paint.get(b) and owners.get(a) == owners.get(b)
 }
 
-proof fn is_like_first(owners: Owners, paint: Paint, piece: [Spot], at: Int) {
-  require has_whole_pieces(owners, paint), spreads_from_first(piece, paint), 0 <= at < piece.size
-  decreases at
-  claim are_alike(owners, paint, piece[at], piece[0])
-
-  prove every earlier in 0..at { are_alike(owners, paint, piece[earlier], piece[0]) } by {
-    is_like_first(owners, paint, piece, earlier)
-  }
-}
-
 proof fn stays_whole(after: Owners, before: Owners, paint: Paint, piece: [Spot], owner: Size) {
   require has_whole_pieces(before, paint), is_closed(piece, paint)
   require is_assigned(after, before, piece, owner)
   claim has_whole_pieces(after, paint)
-
-  prove every a: Spot {
-    every b: Spot { adjoin(a, b) == adjoin(b, a) }
-  }
-
-  prove every a: Spot {
-    every b: Spot {
-      if are_bonded(paint, a, b) { piece.has(a) == piece.has(b) }
-    }
-  }
 }

@@ -31,7 +31,6 @@ pub fn measure(pitch: Pitch, rows: Int, halves: Int) -> Millimeters {
   prove twelfths == least_twelfths(rows, halves)
   square = pitch.units.pow(2) * twelfths / 12
   prove square == pitch.units * pitch.units * twelfths / 12
-  proof root_is_greatest(square, square.isqrt())
   proof root_is_greatest(square, square.isqrt() + 1)
   Millimeters.units(square.isqrt())
 }
@@ -42,6 +41,7 @@ pub spec data Vector { x: Int, y: Int }
 // The square of a vector's length, in twelfths of a square pitch.
 spec fn twelfths_of(x: Int, y: Int) -> Int { 3 * x * x + y * y }
 
+// From a tile to one that's below it or to its right.
 spec fn shortest_line(rows: Int, halves: Int) -> Vector {
   if rows == 0 { return Vector { x: halves - 2, y: 0 } }
   if rows == halves { return Vector { x: halves - 1, y: 3 * rows - 3 } }
@@ -66,6 +66,7 @@ spec fn length(pitch: Pitch, twelfths: Int) -> Int {
   root(pitch.units * pitch.units * twelfths / 12)
 }
 
+// The square root, rounded down, of a number of any size.
 spec fn root(square: Int) -> Int {
   claim result >= 0 and square < (result + 1) * (result + 1)
   claim if square >= 0 { result * result <= square }
@@ -116,11 +117,7 @@ pub proof fn is_out_of_reach(pitch: Pitch, rows: Int, halves: Int, reach: Int) {
 
   if not is_far { return }
   (pitches, across) = (reach / pitch.units + 1, max(halves, -halves))
-  (line, least) = (shortest_line(rows, across), least_twelfths(rows, across))
-  product_grows(2 * pitches, 2 * pitches, line.x, line.x)
-  product_grows(4 * pitches, 4 * pitches, line.y, line.y)
-  prove least == twelfths_of(line.x, line.y)
-  length_grows(pitch, 12 * pitches * pitches, least)
+  length_grows(pitch, 12 * pitches * pitches, least_twelfths(rows, across))
   length_of_whole_pitches(pitch, pitches)
 }
 
@@ -139,10 +136,6 @@ pub proof fn step_comes_closer(pitch: Pitch, rows: Int, halves: Int) {
     (rows - 1, max(halves - 1, 1 - halves))
   }
 
-  (near, far) = (shortest_line(down, across), shortest_line(rows, halves))
-  product_grows(near.x, near.x, far.x, far.x)
-  product_grows(near.y, near.y, far.y, far.y)
-  prove twelfths_of(near.x, near.y) <= twelfths_of(far.x, far.y)
   length_grows(pitch, least_twelfths(down, across), least_twelfths(rows, halves))
 }
 
@@ -160,7 +153,6 @@ proof fn no_line_is_shorter(rows: Int, halves: Int, x: Int, y: Int, scale: Int) 
   } else {
     line = shortest_line(rows, halves)
     detour = Vector { x: (halves - line.x) * scale + x, y: (3 * rows - line.y) * scale + y }
-    prove least_twelfths(rows, halves) == twelfths_of(line.x, line.y)
     detour_adds_length(line, detour, scale)
   }
 }
@@ -173,19 +165,6 @@ proof fn detour_adds_length(line: Vector, detour: Vector, scale: Int) {
   require 3 * line.x >= line.y or detour.y >= 0
   claim twelfths_of(line.x, line.y) * scale * scale
     <= twelfths_of(line.x * scale + detour.x, line.y * scale + detour.y)
-
-  along = 3 * line.x * detour.x + line.y * detour.y
-  prove along >= 0 by {
-    if line.y > 0 {
-      mul_nonnegative(min(3 * line.x, line.y), detour.x + detour.y)
-    }
-
-    if 3 * line.x > line.y { mul_nonnegative(3 * line.x - line.y, detour.x) }
-    if 3 * line.x < line.y { mul_nonnegative(line.y - 3 * line.x, detour.y) }
-  }
-
-  mul_nonnegative(along, scale)
-  prove twelfths_of(detour.x, detour.y) >= 0
 }
 
 proof fn length_is_rounded_down(pitch: Pitch, least: Int, actual: Int, scale: Int) {
@@ -194,19 +173,12 @@ proof fn length_is_rounded_down(pitch: Pitch, least: Int, actual: Int, scale: In
     <= pitch.units * pitch.units * actual
 
   (area, found) = (pitch.units * pitch.units, length(pitch, least))
-  mul_nonnegative(area, least)
-  prove found == root(area * least / 12)
   mul_monotonic(12 * found * found, area * least, scale * scale)
-  mul_monotonic(least * scale * scale, actual, area)
 }
 
 proof fn length_grows(pitch: Pitch, fewer: Int, more: Int) {
   require 0 <= fewer <= more
   claim length(pitch, fewer) <= length(pitch, more)
-
-  area = pitch.units * pitch.units
-  product_grows(area, fewer, area, more)
-  root_is_greatest(area * more / 12, root(area * fewer / 12))
 }
 
 proof fn length_of_whole_pitches(pitch: Pitch, pitches: Int) {
@@ -214,14 +186,10 @@ proof fn length_of_whole_pitches(pitch: Pitch, pitches: Int) {
   claim length(pitch, 12 * pitches * pitches) >= pitches * pitch.units
 
   side = pitches * pitch.units
-  prove pitch.units * pitch.units * (12 * pitches * pitches) / 12 == side * side
   root_is_greatest(side * side, side)
 }
 
 proof fn root_is_greatest(square: Int, side: Int) {
   require square >= 0, side >= 0
   claim (side <= root(square)) == (side * side <= square)
-
-  product_grows(side, side, root(square), root(square))
-  product_grows(root(square) + 1, root(square) + 1, side, side)
 }

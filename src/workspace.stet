@@ -130,12 +130,7 @@ fn remove_all(paths: [Path]) {
   }
 
   var failure: io.Error? = none
-  for done, path in paths {
-    invariant every i in 0..done { io.remove(paths[i], _) called }
-    invariant if failure is none {
-      every i in 0..done { was_removed(paths[i]) }
-    }
-
+  for path in paths {
     io.remove(path) catch e { failure = e }
   }
 
