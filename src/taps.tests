@@ -13,6 +13,11 @@ test "a tap goes toward the nearer of the first and last rows" {
   expect taps_of(sketch("+/+/-/-", "a/a/a/a", "a/a/b/b")) == "V0 B1 r1c1, V1 T1 r1c1, V2 B2 r4c1"
 }
 
+test "the first row is the module's, and not the grid's" {
+  drawn = sketch("////+/+/-/-", "////a/a/a/a", "////a/a/b/b")
+  expect taps_of(drawn) == "V0 B1 r5c1, V1 T1 r5c1, V2 B2 r8c1"
+}
+
 test "there are no taps without a chain" { expect taps_of(sketch("+-", "aa", "aa")) == "" }
 
 test "a chosen tap stays until it's chosen again, or its metal is erased" {
