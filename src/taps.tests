@@ -30,3 +30,36 @@ test "a chosen tap stays until it's chosen again, or its metal is erased" {
   if each(true, false) { drawn.toggle_tap(:top, spot) } else { drawn.erase_metal(:top, [spot]) }
   expect taps_of(drawn).contains("V1 T1 r1c2") and drawn.top.plates[0].tap is none
 }
+
+type Few = Int where 1 <= it <= 6
+type Margin = Int where 0 <= it <= 900
+
+// A chain that runs down one column, with empty rows above it and empty columns to its left.
+fn column_pack(series: Few, parallel: Few, above: Margin, left: Margin) -> Layout {
+  var cells = "/".repeat(above), top = "/".repeat(above), bottom = "/".repeat(above)
+  indent = ".".repeat(left)
+  for group in 0..series {
+    end = if group % 2 == 0 { "+" } else { "-" }
+    cells.add("{indent}{end}/".repeat(parallel))
+    top.add("{indent}{group / 2}/".repeat(parallel))
+    bottom.add("{indent}{(group + 1) / 2}/".repeat(parallel))
+  }
+
+  sketch(cells, top, bottom)
+}
+
+test "wherever a module is drawn, no tap could have a shorter lead to its edge" (
+  series: Few,
+  parallel: Few,
+  above: Margin,
+  left: Margin,
+) {
+  drawn = column_pack(series, parallel, above, left)
+  (first, last) = (above + 1, above + series * parallel)
+  placed = Review.of(Frozen.of(drawn)).taps
+  expect placed.size == series + 1
+  for tap in placed {
+    lead = min(tap.spot.row - first, last - tap.spot.row)
+    expect drawn.plate(tap.plate).spots.all(spot => first + lead <= spot.row <= last - lead)
+  }
+}
