@@ -24,7 +24,7 @@
 - Separate parts each count from their own lowest plate. The gaps between them aren't judged.
 - The reversed cells are those that face against most of their chain. In a tie, either half may be named.
 - Each row of the spacing table needs a higher voltage than the last, and no smaller a gap. Nothing is interpolated between rows.
-- Taps are only placed once there's a single chain. Each goes as near as it can to the first or last row, unless it's been fixed.
+- Taps are only placed once there's a single chain. Each goes as near as it can to the first or last row that has anything in it, unless it's been fixed.
 - The screen shows the bottom face as if seen through from above. Its export is seen from below, and so is mirrored.
 - A failing drawing can be exported, and every file says FAIL. An export replaces the last one of that name.
 - Exports to one folder take turns, and one gives up after waiting for a minute. Once it has its turn, it removes every old file of its name that it can, and only writes if all three are gone.

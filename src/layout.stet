@@ -140,6 +140,12 @@ pub fn Layout.toggle_tap(edit self, side: Side, spot: Spot) {
   @change_face(side, (edit metal) => metal.toggle_tap(spot))
 }
 
+// The first row that has anything in it.
+pub fn Layout.first_row(self) -> Int? {
+  spots = @cells.keys() + @plate_ids().flat_map(id => @plate(id).spots)
+  (try spots.min()).row
+}
+
 // The last row and the last column that have anything in them.
 pub fn Layout.extent(self) -> Spot {
   var corner = Spot { row: 1, column: 1 }

@@ -17,20 +17,21 @@ pub fn place(drawn: Layout, chain: [PlateId]) -> List<Tap> {
       and drawn.plate(chain[step]).spots.has(result[step].spot)
   }
 
-  extent = drawn.extent()
+  first_row = drawn.first_row() else panic("a chain has plates")
+  last_row = drawn.extent().row
   List.filled_by(chain.size, number => Tap {
     number,
     plate: chain[number],
-    spot: spot_on(drawn.plate(chain[number]), extent),
+    spot: spot_on(drawn.plate(chain[number]), first_row, last_row),
   })
 }
 
 // Unless the engineer has chosen a spot, a tap goes as near as it can to the module's first or last
 // row, which is where the harness runs.
-fn spot_on(plate: Plate, extent: Spot) -> Spot {
+fn spot_on(plate: Plate, first_row: Int, last_row: Int) -> Spot {
   claim plate.spots.has(result)
 
   if plate.tap is some(chosen) and plate.spots.has(chosen) { return chosen }
-  plate.spots.min_by(spot => min(spot.row - 1, extent.row - spot.row))
+  plate.spots.min_by(spot => min(spot.row - first_row, last_row - spot.row))
     else panic("a plate covers a spot")
 }
