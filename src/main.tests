@@ -21,8 +21,10 @@ fn press(program: HostProcess, typed: Str, expected: Str) {
   expect becomes_true(5s, () => screen(program).contains(expected))
 }
 
+const spare_folder = "home/layout_board-unsaved"
+
 fn start(arguments: Str = "pack.json") -> HostProcess {
-  program = start_command(arguments, has_terminal: true)
+  program = start_command("HOME=home {arguments}", has_terminal: true)
   press(program, "", "face")
   program
 }
@@ -128,6 +130,17 @@ test "Ctrl-C makes a copy just when the drawing differs from the saved one" with
     press(program, "xw", "Saved.")
     expect finish(program, "{typed}\x03") == 130
     expect cells_in("pack.json") == 11 and cells_in("pack-unsaved-1.json") == copied
+  })
+}
+
+test "a hangup keeps the changes, even if the export folder can't be used" with scenarios {
+  scenarios.run(main, autostart: false, () => {
+    write_file("out", "not a folder")
+    program = start("pack.json --out out")
+    press(program, "c", "1 cell")
+    program.signal(:hup)
+    expect program.wait_for_exit(10s) is not none
+    expect cells_in("{spare_folder}/pack-unsaved-1.json") == 1
   })
 }
 
