@@ -144,6 +144,36 @@ test "a hangup keeps the changes, even if the export folder can't be used" with 
   })
 }
 
+type Mishap = ctrl_c | terminated | hung_up | input_ends | output_breaks | colleague_saves
+
+test "whatever goes wrong, the changes are kept if either folder can be written" with scenarios {
+  scenarios.run(main, autostart: false, () => {
+    (mishap, blocked) = (each(Mishap.all), each("out", spare_folder))
+    write_file("pack.json", layout_file.encode(good_pack()))
+    write_file(blocked, "not a folder")
+    program = start("pack.json --out out")
+    press(program, "x", "11 cells")
+    match mishap {
+      :ctrl_c => program.type_text("\x03")
+      :terminated => program.signal(:term)
+      :hung_up => program.signal(:hup)
+      :input_ends => program.close_input()
+      :output_breaks => {
+        program.close_output()
+        program.type_text("l")
+      }
+      :colleague_saves => {
+        write_file("pack.json", "a colleague's")
+        program.type_text("w")
+      }
+    }
+
+    _ = program.wait_for_exit(10s)
+    folders = ["out", spare_folder]
+    expect folders.filter_map(folder => cells_in("{folder}/pack-unsaved-1.json")) == [11]
+  })
+}
+
 test "if Ctrl-C can't make a copy, it prints the drawing" with scenarios {
   scenarios.run(main, autostart: false, () => {
     write_file("out", "not a folder")
