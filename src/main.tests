@@ -161,6 +161,8 @@ test "whatever goes wrong, the changes are kept if either folder can be written"
       :output_breaks => {
         program.close_output()
         program.type_text("l")
+        expect program.wait_for_exit(1s) is none  // It goes on for as long as keys can come.
+        program.close_input()
       }
       :colleague_saves => {
         write_file("pack.json", "a colleague's")
@@ -176,7 +178,7 @@ test "whatever goes wrong, the changes are kept if either folder can be written"
 
 test "if Ctrl-C can't make a copy, it prints the drawing" with scenarios {
   scenarios.run(main, autostart: false, () => {
-    write_file("out", "not a folder")
+    for folder in ["out", spare_folder] { write_file(folder, "not a folder") }
     program = start("pack.json --out out")
     press(program, "clC", "2 cells")
     expect finish(program, "\x03") == 2 and program.terminal_output().contains(`"+-"`)

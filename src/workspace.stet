@@ -1,5 +1,6 @@
 // The files that belong to one layout.
 import io
+import settings
 import ./drawing
 import ./layout { Layout }
 import ./layout_file
@@ -73,20 +74,31 @@ pub fn Workspace.save(edit self, drawn: Layout) fails Failure {
   @on_disk = bytes
 }
 
-// Saves under a name that's not in use, and returns that name.
+// Saves under a name that's not in use, and returns that name. If the export folder won't take the
+// copy, it goes under the user's home folder.
 pub fn Workspace.save_copy(self, drawn: Layout) -> Text fails Failure {
-  {
-    io.make_folders(@folder)
-    var number = 1
-    while io.exists(@copy_path(number)) { number += 1 }
-    io.save_new(@copy_path(number), layout_file.encode(drawn))
-    @copy_path(number).display()
-  } catch e {
-    fail Failure { message: "Not saved: {e}" }
+  @save_copy_in(@folder, drawn) catch first {
+    @save_copy_in(spare_folder(), drawn) catch second {
+      fail Failure { message: "Not saved: {first}, and {second}" }
+    }
   }
 }
 
-fn Workspace.copy_path(self, number: Int) -> Path { "{@folder}/{@name}-unsaved-{number}.json" }
+fn spare_folder() -> Path {
+  settings.path("HOME/layout_board-unsaved") else fail settings.invalid("HOME", "it isn't set")
+}
+
+fn Workspace.save_copy_in(self, folder: Path, drawn: Layout) -> Text {
+  io.make_folders(folder)
+  var number = 1
+  while io.exists(@copy_path(folder, number)) { number += 1 }
+  io.save_new(@copy_path(folder, number), layout_file.encode(drawn))
+  @copy_path(folder, number).display()
+}
+
+fn Workspace.copy_path(self, folder: Path, number: Int) -> Path {
+  "{folder}/{@name}-unsaved-{number}.json"
+}
 
 // How long an export waits for another to finish. The largest grid takes about a quarter of this.
 const time_to_get_turn = 1m
