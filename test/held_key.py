@@ -26,6 +26,11 @@ def hang_up(program, terminal):
     os.close(terminal)
 
 
+def terminate(program, terminal):
+    program.terminate()
+    wait_for(terminal, b"unsaved")
+
+
 def check(name, held, stop):
     terminal, far_end = pty.openpty()
     program = subprocess.Popen(
@@ -51,4 +56,7 @@ def check(name, held, stop):
         assert [len(row) for row in json.load(file)["cells"]] == [SIZE] * SIZE
 
 
-check("flip", b"ff", hang_up)
+# Each pair of keys leaves the cells where they were.
+for name, held in {"flip": b"ff", "paint": b"pe", "report": b"rr", "export": b"oo"}.items():
+    for stop in (hang_up, terminate):
+        check(f"{name}-{stop.__name__}", held, stop)
