@@ -5,6 +5,7 @@ import cli
 import io
 import screen_io { ScreenIo }
 import system
+import tasks
 import terminal
 import extra/term_ui as ui
 import ./app { App }
@@ -26,8 +27,9 @@ Options is cli.Cli {
   file as "FILE", spacing as "--spacing TABLE", out as "--out FOLDER"
 }
 
-// How long the program has to finish after a signal such as SIGTERM.
-const time_to_stop = 5s
+// How long the program has to finish after a signal such as SIGTERM. The key that it's working on
+// has to finish first, which can take many seconds on the largest grid.
+const time_to_stop = 1m
 
 type Session { app: App, files: Frozen<Workspace> }
 
@@ -63,6 +65,8 @@ fn run_on_screen(edit session: Session) -> ui.Ending fails Failure {
   options = ui.Options { uses_mouse: false, uses_alt: false }
   (ending, received) = terminal.full_screen(time_to_stop, screen => with ScreenIo = screen.io() {
     ui.run(edit session, options, (edit draft, edit provider) => with ui.View = edit provider {
+      // After a signal, keys that are still waiting are dropped, to leave time for the rescue.
+      if not tasks.yield_now() { return }
       view.show(edit draft.app)
       serve(edit draft)
     })

@@ -37,6 +37,7 @@ def check(name, held, stop):
         [os.environ["PROGRAM"], f"{name}.json"],
         stdin=far_end,
         stdout=far_end,
+        stderr=far_end,
         env={"TERM": "xterm"},
         start_new_session=True,
         preexec_fn=lambda: fcntl.ioctl(0, termios.TIOCSCTTY, 0),
