@@ -23,3 +23,7 @@ test "rows that are out of order, repeated or that relax the gap are refused" {
     ..,
   }
 }
+
+test "a comment ends at a lone carriage return, as a Mac's spreadsheet writes" {
+  expect SpacingTable.parse("15, 1 # low\r800, 40\r").written() == "15, 1; 800, 40"
+}
