@@ -27,3 +27,9 @@ test "rows that are out of order, repeated or that relax the gap are refused" {
 test "a comment ends at a lone carriage return, as a Mac's spreadsheet writes" {
   expect SpacingTable.parse("15, 1 # low\r800, 40\r").written() == "15, 1; 800, 40"
 }
+
+test "every row of a file is read, however its lines end" (rules: SpacingTable) {
+  (remark, ending) = (each("", " # 1, 2; 3", "#"), each("\n", "\r\n", "\r", "\n\r"))
+  lines = rules.rows.map(row => "{row.up_to}, {row.gap}{remark}{ending}")
+  expect SpacingTable.parse("{remark}{ending}{lines.join("")}") == rules
+}
