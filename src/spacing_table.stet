@@ -23,10 +23,12 @@ pub BadRow is Shown {
 
 pub fn SpacingTable.new() -> SpacingTable { SpacingTable {} }
 
+const line_breaks = ascii_set("\r\n")
+
 // Rows such as "60, 1.5" are separated by line breaks or semicolons, and # begins a comment.
 pub fn SpacingTable.parse(text: Str) -> SpacingTable {
   var parsed = SpacingTable {}
-  for line in text.lines() {
+  for line in text.split_in(line_breaks) {
     for written in line.cut('#').0.split(';') {
       if not written.is_blank() { parsed.add_row(written.trim()) }
     }
