@@ -359,3 +359,19 @@ test "two exports at once leave the whole of one or the other" with scenarios {
     expect ["PASS", "FAIL"].any(verdict => parts.all(part => exported(part).contains(verdict)))
   })
 }
+
+test "a save that fails after its file is replaced can be tried again" with scenarios {
+  scenarios.run(main, autostart: false, () => {
+    write_file("pack.json", layout_file.encode(good_pack()))
+    program = start()
+
+    // The new file is synced and renamed, and then its folder's sync fails.
+    scenarios.main_host().edit_disk((edit disk) => disk.syncs_before_failure = 1)
+    press(program, "xw", "Not saved")
+    expect cells_in("pack.json") == 11
+
+    scenarios.main_host().edit_disk((edit disk) => disk.syncs_before_failure = none)
+    press(program, "lxw", "Saved.")
+    expect cells_in("pack.json") == 10
+  })
+}
