@@ -375,3 +375,19 @@ test "a save that fails after its file is replaced can be tried again" with scen
     expect cells_in("pack.json") == 10
   })
 }
+
+test "wherever a save fails, quitting with y leaves the file as it is on the screen"
+    with scenarios {
+  scenarios.run(main, autostart: false, () => {
+    write_file("pack.json", layout_file.encode(good_pack()))
+    program = start()
+    step = each(0..12)
+    scenarios.main_host().edit_disk((edit disk) => disk.failing_changes = [step])
+    program.type_text("xw")
+    expect becomes_true(5s, () => screen(program).lower_ascii().contains("saved"))
+
+    scenarios.main_host().edit_disk((edit disk) => disk.failing_changes = [])
+    (typed, count) = each(("", 11), ("lx", 10), ("u", 12))
+    expect finish(program, "{typed}qy") == 0 and cells_in("pack.json") == count
+  })
+}
