@@ -28,4 +28,5 @@
 - The screen shows the bottom face as if seen through from above. Its export is seen from below, and so is mirrored.
 - A failing drawing can be exported, and every file says FAIL. An export replaces the last one of that name.
 - Exports to one folder take turns, and one gives up after waiting for a minute. Once it has its turn, it removes every old file of its name that it can, and only writes if all three are gone.
+- After a save fails, the drawing counts as unsaved until one succeeds, even if the edits are undone.
 - After Ctrl-C or a signal, unsaved changes go to NAME-unsaved-N.json, in the export folder, or in ~/layout_board-unsaved if that fails. So does a save, if someone else has changed the file. After a signal, keys that are still waiting are dropped.

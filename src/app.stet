@@ -56,7 +56,7 @@ pub type App {
   pub readonly report_lines: Frozen<List<Text>> = Frozen.of([]),
   pub notice: Text = "",
   pub request: Request? = none,
-  saved: Frozen<Layout>,
+  saved: Frozen<Layout>?,
   past: List<Snapshot> = [],
   future: List<Snapshot> = [],
 }
@@ -66,10 +66,10 @@ pub fn App.new(take drawn: Layout, name: Str) -> App {
   App { name, review: Frozen.of(Review.of(saved)), form: Form.of(saved.value), saved }
 }
 
-// Records what the file holds.
-pub fn App.set_saved(edit self, take saved: Frozen<Layout>) {
+// Records what the file holds, which is none if that isn't known.
+pub fn App.set_saved(edit self, take saved: Frozen<Layout>?) {
   @saved = saved
-  @is_modified = @layout() != @saved.value
+  @is_modified = @saved != @review.layout
 }
 
 pub fn App.has_been_edited(self) -> Bool { not @past.is_empty() or not @future.is_empty() }
@@ -195,7 +195,7 @@ fn App.commit(edit self, take draft: Layout) {
 
 fn App.show(edit self, take drawn: Layout) {
   @review = Frozen.of(Review.of(Frozen.of(drawn)))
-  @is_modified = @layout() != @saved.value
+  @is_modified = @saved != @review.layout
   @shown_problem = none
 }
 

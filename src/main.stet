@@ -49,6 +49,8 @@ fn serve(edit session: Session) {
 fn save(edit session: Session) -> Bool {
   var files = session.files.value
   files.save(session.app.layout()) catch e {
+    session.files = Frozen.of(files)
+    session.app.set_saved(none)
     session.app.notice = e.message
     return false
   }

@@ -21,6 +21,8 @@ pub type Workspace {
   pub readonly name: Text,
   // What `file` held when it was last read or saved.
   on_disk: List<u8>?,
+  // What we've tried to save since. A save that failed may still have replaced the file.
+  attempts: List<List<u8>> = [],
 }
 
 // It's fine for the file not to exist yet.
@@ -58,13 +60,15 @@ data ChangedOnDisk {}
 // If someone else has saved the file meanwhile, theirs stays and this layout goes in a copy.
 pub fn Workspace.save(edit self, drawn: Layout) fails Failure {
   bytes = layout_file.encode(drawn).into_bytes()
-  expected = @on_disk
   io.update(@file, had => {
-    if had is some(there) and expected != there { fail ChangedOnDisk {} }
+    if had is some(there) and not @is_expected(there) { fail ChangedOnDisk {} }
     bytes
   }) catch e {
     match e {
-      io.Error(reason) => fail Failure { message: "Not saved: {reason}" }
+      io.Error(reason) => {
+        @attempts.push_unique(bytes)
+        fail Failure { message: "Not saved: {reason}" }
+      }
       ChangedOnDisk(_) => fail Failure {
         message: "Someone else changed the file, so yours is in {@save_copy(drawn)}",
       }
@@ -72,6 +76,11 @@ pub fn Workspace.save(edit self, drawn: Layout) fails Failure {
   }
 
   @on_disk = bytes
+  @attempts.clear()
+}
+
+fn Workspace.is_expected(self, contents: [u8]) -> Bool {
+  @on_disk == contents or @attempts.any(attempt => attempt == contents)
 }
 
 // Saves under a name that's not in use, and returns that name. If the export folder won't take the
