@@ -33,8 +33,17 @@ pub spec fn is_well_spaced(drawn: Layout, found: Circuit) -> Bool {
   }
 }
 
+// The voltage that's listed for a gap is the difference between its two plates'.
+pub spec fn Clearance.has_own_voltage(self, drawn: Layout, found: Circuit) -> Bool {
+  if @volts is some(volts) {
+    found.level(@pair.first) is some(a)
+      and found.level(@pair.second) is some(b)
+      and volts.units == drawn.design.cell_volts.units * max(a - b, b - a)
+  }
+}
+
 pub fn judge(pair: Pair, drawn: Layout, found: Circuit) -> Clearance {
-  claim result.pair == pair
+  claim result.pair == pair and result.has_own_voltage(drawn, found)
   claim (result.outcome is :wide_enough(_))
     == (found.are_joined(pair.first, pair.second) and is_allowed(pair, drawn, found))
 
@@ -57,6 +66,13 @@ fn volts_between(pair: Pair, drawn: Layout, found: Circuit) -> Volts? {
 // Plates that are farther apart than the table's widest gap can't be too close for any of its rows.
 // Those within a pitch are always looked at, since they may be above its last row.
 pub fn neighboring_pairs(drawn: Layout) -> List<Pair> {
+  claim any reach: Int {
+    reach >= drawn.design.pitch.units
+      and (every row in drawn.spacing.rows { reach >= row.gap.units })
+      and neighbors.misses_nothing(result, drawn, reach)
+      and every pair in result { neighbors.is_narrowest(pair, drawn, reach) }
+  }
+
   neighbors.within(drawn, max(drawn.design.pitch, drawn.spacing.widest_gap()))
 }
 

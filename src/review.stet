@@ -36,6 +36,11 @@ pub fn Review.of(take drawn: Frozen<Layout>) -> Review {
   }
 
   claim if result.passes { clearance.is_well_spaced(drawn.value, result.circuit) }
+  claim if result.passes { result.problems.is_empty() }
+
+  // Pass or fail, every pair of neighbors is listed, with the voltage between its own plates.
+  claim result.clearances.map(each => each.pair) == clearance.neighboring_pairs(drawn.value)
+  claim every each in result.clearances { each.has_own_voltage(drawn.value, result.circuit) }
 
   found = Circuit.of(drawn.value)
   chain = found.chain()
