@@ -2,8 +2,11 @@
 
 ## Open questions
 - **Is the team's spacing table written for nominal or for fully charged voltages?** SPEC.md only speaks of nominal voltage, so the table is looked up by that. A full cell is about a sixth higher, and the table has to allow for it.
-- **How far apart can two plates be and still be neighbors?** Here they're neighbors if they're on the same face, and no farther apart than one pitch or the table's widest gap. Neighbors whose voltage is above the table's last row fail. Plates that are farther apart aren't judged.
+- **How far apart can two plates be and still be neighbors?** Here they're neighbors if they're on the same face, and no farther apart than one pitch or the table's widest gap. Neighbors whose voltage is above the table's last row fail. Plates that are farther apart aren't judged. So at a pitch of 22 mm, a 720 V pack whose terminals are 34 mm apart passes a table that stops at 60 V. The alternative is to fail any pack that's above the table's last row.
 - **Should spacing to the cells' cans, the other face or the housing be checked?** SPEC.md only speaks of plates, so it isn't.
+- **Should the drawing be saved automatically as it's edited?** It isn't, so unsaved changes are lost in a power cut, at `kill -9`, or at a signal while the terminal is frozen and stays open.
+- **Should an export that can't start remove the last one?** It doesn't. If the layout or the table can't be read, or the export doesn't get its turn, the old files stay, and may say PASS.
+- **Should links out of the current folder be followed?** The limits in package.stet refuse them, so a layout, table or export folder that's elsewhere has to be named by its real path. The alternative is to let the program edit any file.
 
 ## Rules that must always hold
 1. A drawing with a short, a reversed cell or an unconnected cell never passes.
