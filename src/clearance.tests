@@ -1,7 +1,7 @@
 import ./design { Design }
 import ./layout { PlateId }
 import ./review { Review }
-import ./sketch { folded_pack, sketch }
+import ./sketch { folded_pack, row_of, sketch }
 import ./spacing_table { SpacingTable }
 
 fn findings(take drawn: Layout, rules: Str) -> List<Text> {
@@ -33,6 +33,13 @@ test "a gap of exactly the table's width passes, and a hundredth less doesn't" {
 test "neighbors above the table's last row fail, however wide the gap" {
   expect findings(folded_pack(), "21.6, 0")
     == ["Spacing: B1 to B4 is 1 mm at 28.8 V, which is above the table's last row"]
+}
+
+test "a face that spans more than the table covers fails, however far apart its plates are" {
+  expect findings(row_of(20), "60, 1") == [
+    "Spacing: T1 to T10 is at 64.8 V, which is above the table's last row",
+    "Spacing: B1 to B11 is at 72 V, which is above the table's last row",
+  ]
 }
 
 test "plates that don't adjoin are checked too" {

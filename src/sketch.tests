@@ -40,6 +40,25 @@ pub fn folded_pack() -> Layout {
   drawn
 }
 
+// One cell on each spot, in series. The first is `first` way up, and they alternate. Plates join
+// them two by two, and the first has a bottom plate to itself.
+pub fn chain_along(spots: [Spot], first: Orientation) -> Layout {
+  var drawn = sketch("", "", "")
+  drawn.set_design(Design { series: spots.size, parallel: 1 })
+  drawn.lay_plate(:bottom, spots[..1])
+  for index, spot in spots {
+    is_even = index % 2 == 0
+    drawn.place_cells([spot], if is_even { first } else { first.opposite() })
+    drawn.lay_plate(if is_even { :top } else { :bottom }, spots[index..].first_items(2))
+  }
+
+  drawn
+}
+
+pub fn row_of(count: Int) -> Layout {
+  chain_along(List.filled_by(count, index => Spot { row: 1, column: index + 1 }), :upright)
+}
+
 // Values for a test to generate, which make a small drawing with plates of any shape.
 pub data Doodle { pitch: Pitch, gap: Gap, spots: [[Marks; 4]; 4], setbacks: [Percent; 3] }
 
