@@ -33,6 +33,18 @@ pub spec fn is_well_spaced(drawn: Layout, found: Circuit) -> Bool {
   }
 }
 
+// The table covers the voltage between any two of the chain's plates that share a face, however far
+// apart they are.
+pub spec fn is_within_table(chain: [PlateId], drawn: Layout) -> Bool {
+  every high in 0..chain.size {
+    every low in 0..high {
+      if chain[low].side == chain[high].side {
+        drawn.spacing.covers(drawn.design.cell_volts.units * (high - low))
+      }
+    }
+  }
+}
+
 // The voltage that's listed for a gap is the difference between its two plates'.
 pub spec fn Clearance.has_own_voltage(self, drawn: Layout, found: Circuit) -> Bool {
   if @volts is some(volts) {

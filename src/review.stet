@@ -36,6 +36,10 @@ pub fn Review.of(take drawn: Frozen<Layout>) -> Review {
   }
 
   claim if result.passes { clearance.is_well_spaced(drawn.value, result.circuit) }
+  claim if result.passes {
+    result.chain is some(plates) and clearance.is_within_table(plates, drawn.value)
+  }
+
   claim if result.passes { result.problems.is_empty() }
 
   // Pass or fail, every pair of neighbors is listed, with the voltage between its own plates.

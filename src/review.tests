@@ -1,8 +1,9 @@
 // These compare the review with a slow model that's written from the specification alone.
-import ./design { Design }
+import ./design { CellVolts, Design }
 import ./grid { Spot }
-import ./layout { Side }
-import ./sketch { good_pack, sketch }
+import ./layout { Orientation, Side }
+import ./sketch { chain_along, good_pack, sketch }
+import ./spacing_table { SpacingTable }
 
 // The plates under a cell's negative and positive ends.
 type Ends = (PlateId, PlateId)
@@ -44,6 +45,14 @@ fn model_level(plate: PlateId, cells: [Ends]) -> Int? {
   -(try seen.map(((_, level)) => level).min())
 }
 
+// Some row of the table covers the voltage between any two plates on one face.
+fn model_is_covered(drawn: Layout, cells: [Ends]) -> Bool {
+  drawn.plate_ids().all(plate => voltages_from(plate, cells).all(((other, level)) => {
+    other.side != plate.side
+      or drawn.spacing.rows.any(row => drawn.design.cell_volts * level <= row.up_to)
+  }))
+}
+
 // Starts at the plate with no positive end on it, and takes one whole group at a time.
 fn model_passes(drawn: Layout) -> Bool {
   (cells, wanted) = (connected_cells(drawn), drawn.design)
@@ -61,7 +70,7 @@ fn model_passes(drawn: Layout) -> Bool {
     if not visited.add(plate) { return false }
   }
 
-  true
+  model_is_covered(drawn, cells)
 }
 
 // Returns whether the drawing passes.
@@ -131,5 +140,30 @@ test "a good pack with a few slips is judged as the model judges it" (slips: Lis
     }
 
     _ = compare_with_model(drawn)
+  }
+}
+
+// A walk that leaves out any step onto a spot that it's been to.
+fn winding(steps: [grid.Direction]) -> List<Spot> {
+  var spots: List<Spot> = [Spot { row: 20, column: 20 }]
+  for step in steps {
+    if spots[spots.size - 1].neighbor(step) is some(next) { spots.push_unique(next) }
+  }
+
+  spots
+}
+
+test "a chain of any shape is judged as the model judges it, wherever its table stops" (
+  steps: [grid.Direction; 10],
+  first: Orientation,
+  cell_volts: CellVolts,
+) {
+  var drawn = chain_along(winding(steps), first)
+  drawn.set_design(Design { ..drawn.design, cell_volts })
+  for covered in max(drawn.design.series - 2, 1)..=drawn.design.series {
+    for last_row in [cell_volts * covered, cell_volts * covered - 0.01] {
+      drawn.set_spacing(SpacingTable.parse("{last_row}, 1"))
+      _ = compare_with_model(drawn)
+    }
   }
 }

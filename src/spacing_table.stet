@@ -70,6 +70,10 @@ pub fn SpacingTable.written(self) -> Text {
     .join("; ")
 }
 
+pub spec fn SpacingTable.covers(self, hundredths_of_volts: Int) -> Bool {
+  any row in @rows { hundredths_of_volts <= row.up_to.units }
+}
+
 // Some row vouches for this gap, at this voltage or a higher one.
 pub spec fn SpacingTable.allows(self, hundredths_of_volts: Int, hundredths_of_mm: Int) -> Bool {
   any row in @rows {
