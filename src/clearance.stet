@@ -1,7 +1,8 @@
-// Judges each gap between neighboring plates by the voltage between those two plates.
+// Judges each gap between neighboring plates by the voltage between those two plates, and checks
+// that the table covers all the voltage on each face.
 import ./circuit { Circuit }
 import ./design { Volts, format_length, format_volts }
-import ./layout { Layout, PlateId }
+import ./layout { Layout, PlateId, Side }
 import ./neighbors { Meeting, Pair }
 import ./problem { Problem }
 import ./spacing_table { Gap }
@@ -10,6 +11,9 @@ import ./spacing_table { Gap }
 pub type Outcome = wide_enough(Gap) | too_narrow(Gap) | above_table | unjudged
 
 pub data Clearance { pair: Pair, volts: Volts?, outcome: Outcome }
+
+// The lowest and the highest plate on a face. `first` is the one with the lower number.
+pub data Span { first: PlateId, second: PlateId, volts: Volts }
 
 // The table allows this gap, for the difference between the two plates' levels.
 spec fn allows(drawn: Layout, found: Circuit, first: PlateId, second: PlateId, gap: Int) -> Bool {
@@ -116,15 +120,45 @@ pub Clearance is Shown {
   }
 }
 
-pub fn problems(clearances: [Clearance], drawn: Layout) -> List<Problem> {
+pub fn spans_above_table(chain: [PlateId], drawn: Layout) -> List<Span> {
+  claim if result.is_empty() { is_within_table(chain, drawn) }
+
+  Side.all.filter_map(side => span_above_table(side, chain, drawn))
+}
+
+fn span_above_table(side: Side, chain: [PlateId], drawn: Layout) -> Span? {
+  low = try chain.find_where(plate => plate.side == side)
+  high = try chain.find_last_where(plate => plate.side == side)
+  volts = drawn.design.volts_across(high - low)
+  if drawn.spacing.required_gap(volts) is not none { return none }
+  (first, second) = if chain[low].index < chain[high].index { (low, high) } else { (high, low) }
+  Span { first: chain[first], second: chain[second], volts }
+}
+
+pub fn problems(clearances: [Clearance], above_table: [Span], drawn: Layout) -> List<Problem> {
   if drawn.spacing.rows.is_empty() {
     return [
       Problem { kind: :spacing, detail: "there's no spacing table, so no gap has been checked" },
     ]
   }
 
-  by_severity(clearances.filter(each => each.is_violation())).map(each => {
+  gaps = by_severity(clearances.filter(each => each.is_violation())).map(each => {
     (here, there) = each.pair.spots
     Problem { kind: :spacing, detail: "{each}", spots: [here, there], side: each.pair.first.side }
   })
+
+  gaps + above_table.filter(span => not span.is_among(clearances)).map(span => span.problem(drawn))
+}
+
+fn Span.is_among(self, clearances: [Clearance]) -> Bool {
+  clearances.any(each => each.pair.first == @first and each.pair.second == @second)
+}
+
+fn Span.problem(self, drawn: Layout) -> Problem {
+  Problem {
+    kind: :spacing,
+    detail: "{@first} to {@second} is at {format_volts(@volts)}, which is above the table's last row",
+    spots: [drawn.plate(@first).spots[0], drawn.plate(@second).spots[0]],
+    side: @first.side,
+  }
 }

@@ -1,5 +1,6 @@
 import ./design { Design }
 import ./layout { PlateId }
+import ./layout_file
 import ./review { Review }
 import ./sketch { folded_pack, row_of, sketch }
 import ./spacing_table { SpacingTable }
@@ -42,6 +43,50 @@ test "a face that spans more than the table covers fails, however far apart its 
   ]
 }
 
+test "a face that spans exactly the table's last row is covered, and a hundredth more isn't" {
+  expect findings(row_of(20), each("64.8, 1", "71.99, 1"))
+    == ["Spacing: B1 to B11 is at 72 V, which is above the table's last row"]
+  expect findings(row_of(20), "72, 1").is_empty()
+}
+
+test "a pack that's above the table passes if neither face is" {
+  expect findings(row_of(17), "60, 1").is_empty()
+  expect findings(row_of(1), "0, 1").is_empty()
+}
+
+test "the plate with the lower number is named first, even if its voltage is the higher" {
+  var drawn = row_of(20)
+  drawn.flip_cells(drawn.cells.keys())
+  expect findings(drawn, "60, 1") == findings(row_of(20), "60, 1")
+}
+
+test "a face's lowest and highest plates go by voltage, and not by where they're drawn" {
+  var drawn = sketch("+-+-+-/-....+", "aabbcc/d....e", "abbccd/a....d")
+  drawn.set_design(Design { series: 8, parallel: 1 })
+  expect findings(drawn, "21.6, 1")
+    == ["Spacing: T4 to T5 is at 28.8 V, which is above the table's last row"]
+}
+
+test "a face is held to the table once there's a single chain, whatever else is wrong" {
+  var drawn = row_of(20)
+  drawn.set_design(Design { series: 4, parallel: 1 })
+  expect findings(drawn, "60, 1")[1..] == findings(row_of(20), "60, 1")
+
+  drawn.flip_cells(drawn.cells.keys()[..1])
+  expect not findings(drawn, "60, 1").any(each => each.starts_with("Spacing"))
+}
+
+const example: [u8] = embed "../examples/module.json"
+
+test "a face's lowest and highest plates are listed only once if they're neighbors" {
+  expect findings(layout_file.decode(example), "15, 0.5; 30, 1") == [
+    "Spacing: B1 to B5 is 1 mm at 43.2 V, which is above the table's last row",
+    "Spacing: T1 to T4 is 1 mm at 36 V, which is above the table's last row",
+    "Spacing: B2 to B5 is 1 mm at 36 V, which is above the table's last row",
+    "Spacing: B1 to B6 is 13.7 mm at 36 V, which is above the table's last row",
+  ]
+}
+
 test "plates that don't adjoin are checked too" {
   var drawn = sketch("+...-", "aaaaa", "a...b")
   drawn.set_design(Design { series: 2, parallel: 1 })
@@ -51,7 +96,7 @@ test "plates that don't adjoin are checked too" {
 }
 
 test "nothing passes without a table" {
-  expect findings(folded_pack(), "")
+  expect findings(each(folded_pack(), row_of(20)), "")
     == ["Spacing: there's no spacing table, so no gap has been checked"]
 }
 

@@ -212,7 +212,11 @@ fn Measured.check_marks(self, found: Review) {
   expect @picture.labels.count(label => label.words.starts_with("◆")) == taps.size
   expect taps.all(tap => @words_at(tap.spot).has("◆ V{tap.number}"))
 
-  failed = found.problems.filter(each => each.kind is :spacing and each.side == @side)
+  // Each problem that names a gap has a bar across it.
+  failed = found.problems.filter(each => {
+    each.kind is :spacing and each.side == @side and each.detail.contains(" mm at ")
+  })
+
   expect @picture.lines.size == failed.size
   for each in failed {
     across = Cut { from: @center(each.spots[0]), to: @center(each.spots[1]) }

@@ -7,7 +7,7 @@ import server/scenarios {
 import ./drawing
 import ./grid { Spot }
 import ./report
-import ./sketch { good_pack }
+import ./sketch { good_pack, row_of }
 
 fn screen(program: HostProcess) -> Text {
   var pane = tui.Pane.new(120, 24, 0)
@@ -252,6 +252,19 @@ test "--export needs no terminal, and its exit code is the verdict" with scenari
     expect run_command("pack.json --export --out out --spacing strict.csv").exit_code == 1
     expect exported("report.txt").contains("TOO CLOSE")
     expect read_file("pack.json") == layout_file.encode(good_pack())
+  })
+}
+
+test "a face that's above the table fails the export, and its plates don't become neighbors"
+    with scenarios {
+  scenarios.run(main, autostart: false, () => {
+    write_file("pack.json", layout_file.encode(row_of(20)))
+    write_file("team.csv", "60, 1")
+    expect run_command("pack.json --export --out out --spacing team.csv").exit_code == 1
+    expect parts.all(part => exported(part).contains("FAIL"))
+    expect exported("report.txt").contains("2. Spacing: B1 to B11 is at 72 V, which is above")
+    expect exported("report.txt").contains("B10 B11")
+      and not exported("report.txt").contains("B1 B11")
   })
 }
 

@@ -50,8 +50,14 @@ pub fn Review.of(take drawn: Frozen<Layout>) -> Review {
   chain = found.chain()
   clearances =
     clearance.neighboring_pairs(drawn.value).map(pair => clearance.judge(pair, drawn.value, found))
+  above_table = if chain is some(in_order) {
+    clearance.spans_above_table(in_order, drawn.value)
+  } else {
+    []
+  }
+
   problems = (
-    faults.find(drawn.value, found) + clearance.problems(clearances, drawn.value)
+    faults.find(drawn.value, found) + clearance.problems(clearances, above_table, drawn.value)
   ).sorted_by(each => Int(each.kind))
 
   // Each of these would also be a problem. Asking again is what lets the verdict be proved.
@@ -61,6 +67,7 @@ pub fn Review.of(take drawn: Frozen<Layout>) -> Review {
     and has_levels_in_order(found, plates)
     and soundness.check(found.cells, plates, drawn.design.parallel)
     and clearances.all(each => each.outcome is :wide_enough(_))
+    and above_table.is_empty()
 
   placed = if chain is some(in_order) { taps.place(drawn.value, in_order) } else { [] }
   Review { layout: drawn, circuit: found, chain, clearances, taps: placed, problems, passes }

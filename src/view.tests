@@ -1,7 +1,7 @@
 // A Session runs the view with no terminal.
 import ./layout { Layout }
 import ./layout_file
-import ./sketch { folded_pack, good_pack }
+import ./sketch { folded_pack, good_pack, row_of }
 import ./spacing_table { SpacingTable }
 
 fn screen_of(take start: Layout, typed: Str, size: (Int, Int) = (80, 24)) -> Text {
@@ -104,6 +104,20 @@ test "problems are listed, and n goes to each in turn" {
   expect screen_of(good_pack(), "jllfkhhnn").contains(">(-)!")
   expect screen_of(good_pack(), "jllfkhhnnf").contains("4S3P, 14.4 V")
   expect screen_of(good_pack(), "\te\tln").contains("Bottom face")
+}
+
+test "n goes to the first plate of each face that spans more than the table covers" {
+  var drawn = row_of(20)
+  drawn.set_spacing(SpacingTable.parse("60, 1"))
+  if each(false, true) { drawn.flip_cells(drawn.cells.keys()) }
+
+  top = screen_of(drawn, "\tllln")
+  expect top.contains("1/2 Spacing: T1 to T10 is at 64.8 V, which is above the table's last row")
+  expect top.contains("Top face") and top.contains("r1c1  T1:")
+
+  bottom = screen_of(drawn, "nllln")
+  expect bottom.contains("2/2 Spacing: B1 to B11 is at 72 V, which is above the table's last row")
+  expect bottom.contains("Bottom face") and bottom.contains("r1c1  B1:")
 }
 
 test "the verdict follows each edit" {
