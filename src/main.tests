@@ -404,3 +404,18 @@ test "wherever a save fails, quitting with y leaves the file as it is on the scr
     expect finish(program, "{typed}qy") == 0 and cells_in("pack.json") == count
   })
 }
+
+test "a table that has one of the export's names is refused, and any other is accepted"
+    with scenarios {
+  scenarios.run(main, autostart: false, () => {
+    write_file("a.json", layout_file.encode(row_of(4)))
+    name = each("a-report.txt", "a-top.svg", "tables/a-bottom.svg")
+    write_file(name, "60, 1")
+    refused = run_command("a.json --spacing ./{name} {each("--export", "")}")
+    expect read_file(name) == "60, 1" and scenarios.count_files_containing("<svg") == 0
+    expect refused.exit_code == 2 and refused.stderr.contains("rename")
+
+    write_file("b-report.txt", "60, 1")
+    expect run_command("a.json --spacing b-report.txt --export").exit_code == 0
+  })
+}
