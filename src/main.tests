@@ -419,3 +419,31 @@ test "a table that has one of the export's names is refused, and any other is ac
     expect run_command("a.json --spacing b-report.txt --export").exit_code == 0
   })
 }
+
+fn files_on_disk() -> Map<Text, List<u8>> {
+  scenarios.main_host().edit_disk((edit disk) => disk.files)
+}
+
+// The names come from a real export, so this also covers any file that's added to it.
+test "whatever an export writes, a table of that name is refused with no file touched"
+    with scenarios {
+  scenarios.run(main, autostart: false, () => {
+    file = each("pack.json", "in/été 2.json.json", "pack")
+    write_file(file, layout_file.encode(row_of(2)))
+    expect run_command("'{file}' --export --out trial").exit_code == 0
+    names = files_on_disk().keys().filter_map(path => Text(try path.strip_prefix("trial/")))
+    expect names.size >= parts.size
+
+    (folder, out) = each(("", ""), ("out/", "--out ./out/"), ("tables/", "--out out"))
+    for name in names {
+      write_file("{folder}{name}", "60, 1")
+      before = files_on_disk()
+      command = "'{file}' --spacing '{folder}{name}' {out}"
+      expect run_command("{command} --export").exit_code == 2
+
+      editor = start_command(command, has_terminal: true)
+      editor.type_text("oqy")
+      expect editor.wait_for_exit(10s) == 2 and files_on_disk() == before
+    }
+  })
+}
