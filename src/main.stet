@@ -102,7 +102,7 @@ fn run(options: Options) -> u8 {
 
   saved = existing else Layout.new()
   var drawn = copy saved
-  if options.spacing is some(file) { drawn.set_spacing(workspace.read_spacing(file.path())) }
+  if options.spacing is some(file) { drawn.set_spacing(files.read_spacing(file.path())) }
 
   if options.export { return export(files, drawn) }
   var session = Session { app: App.new(drawn, files.name), files: Frozen.of(files) }

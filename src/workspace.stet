@@ -43,7 +43,14 @@ pub fn Workspace.saved_layout(self) -> Layout? fails Failure {
   }
 }
 
-pub fn read_spacing(file: Path) -> SpacingTable fails Failure {
+// A table that has one of the export's names is refused, whatever folder it's in.
+pub fn Workspace.read_spacing(self, file: Path) -> SpacingTable fails Failure {
+  if file.name() is some(name) and @parts().any(path => path.name() == name) {
+    fail Failure {
+      message: "rename the spacing table {file.display()}, since this layout's export writes a file of that name",
+    }
+  }
+
   rules = SpacingTable.parse(io.read_text(file).trim_prefix("\u{feff}")) catch e {
     fail Failure { message: "can't read the spacing table: {e}" }
   }
@@ -124,7 +131,7 @@ pub fn Workspace.export(self, found: Review) -> Text fails Failure {
 
   claim never uses files except [io.make_folders, io.lock, io.remove, io.save]
 
-  (top, bottom, connections) = (@part("top.svg"), @part("bottom.svg"), @part("report.txt"))
+  [top, bottom, connections] = @parts()
   {
     io.make_folders(@folder)
     _turn = io.lock("{@folder}/", time_to_get_turn)
@@ -137,6 +144,10 @@ pub fn Workspace.export(self, found: Review) -> Text fails Failure {
   }
 
   "{found.verdict()}: exported both faces and {connections.display()}"
+}
+
+fn Workspace.parts(self) -> [Path; 3] {
+  [@part("top.svg"), @part("bottom.svg"), @part("report.txt")]
 }
 
 fn Workspace.part(self, ending: Str) -> Path { "{@folder}/{@name}-{ending}" }
