@@ -306,6 +306,17 @@ fn spoil_an_exported_pack() -> List<Text> {
   ]
 }
 
+test "an export that can't start leaves the last one alone" with scenarios {
+  scenarios.run(main, autostart: false, () => {
+    _ = spoil_an_exported_pack()
+    earlier = parts.map(part => exported(part))
+    write_file("team.csv", "60, 1")
+    write_file(each("pack.json", "team.csv"), "shopping list")
+    expect run_command("{export_command} --spacing team.csv").exit_code == 2
+    expect parts.map(part => exported(part)) == earlier
+  })
+}
+
 test "a part that can't be replaced doesn't leave an old PASS in the others" with scenarios {
   scenarios.run(main, autostart: false, () => {
     write_file("pack.json", layout_file.encode(good_pack()))
