@@ -9,9 +9,11 @@
 6. I don't lose my drawing: what I save comes back the same, and a file that can't be read is left alone.
 7. No drawing passes if any two plates on one face have more voltage between them than the table covers.
 8. A table that I give under one of the export's names is never replaced.
+9. With a peak current set, no drawing passes if a terminal lacks a lug, or any split of any plate is narrower than it needs.
+10. A reported neck is a real split, with its true current and width.
 
 ## Other rules
-- Rows and columns run from 1 to 999, and even rows sit half a pitch to the right. Lengths and voltages have two decimal places, and a number with more is refused.
+- Rows and columns run from 1 to 999, and even rows sit half a pitch to the right. Lengths, voltages, currents and ratings have two decimal places, and a number with more is refused.
 - A plate covers whole hexagonal spots, with or without cells, less its setback all round. So plates that adjoin are apart by their two setbacks. Where corners face each other, the gap is understated a little.
 - A setback is from 0.05 mm to a quarter of the pitch. Plates that are joined take the wider setback, and keep a fixed tap: the pen's plate's, if both have one.
 - Plates are named T1, T2 … and B1, B2 … in reading order, so an edit can rename them.
@@ -26,6 +28,11 @@
 - Once there's a table and a single chain, a face also fails if the voltage between its lowest and highest plates is above the last row, however far apart they are. A voltage equal to the last row is covered.
 - That's one problem for each such face, unless the two are neighbors and so already listed. It names the lower-numbered plate first, and `n` goes there. These come after the neighbors' problems, top face first, and have no bar in the exported pictures.
 - Taps are only placed once there's a single chain. Each goes as near as it can to the first or last row that has anything in it, unless it's been fixed.
+- With a block marked, `g` only adds lugs, even if all the metal there has them.
+- A file is refused if it has just one of the peak current and the plate rating, or a lug that isn't on its plate.
+- Current is judged even if the chain has the wrong number of groups, or there are unconnected cells or stray plates. A cell with a bare end is in no group, and carries nothing. A plate outside the chain has no neck, and a lug on it is a problem.
+- Problems of current are listed as terminals with no lug, then plates with a stray lug, each in the order of their names, and then necks, most loaded first. For a terminal with no lug, `n` goes to its first spot.
+- A needed width is worked out from the exact current, and not from the rounded one that's shown.
 - The screen shows the bottom face as if seen through from above. Its export is seen from below, and so is mirrored.
 - A failing drawing can be exported, and every file says FAIL. An export replaces the last one of that name.
 - Exports to one folder take turns, and one gives up after waiting for a minute. Once it has its turn, it removes every old file of its name that it can, and only writes if all three are gone.
