@@ -4,8 +4,8 @@ import ./grid { Spot }
 import ./pieces { Owners, has_whole_pieces, is_one_piece }
 
 // A plate covers whole spots, whether or not they hold cells. `tap` is where the engineer wants its
-// measuring tap.
-pub data Plate { spots: List<Spot>, setback: Setback, tap: Spot? = none }
+// measuring tap, and `lugs` is where cables are bolted on.
+pub data Plate { spots: List<Spot>, setback: Setback, tap: Spot? = none, lugs: List<Spot> = [] }
 
 // The plates are kept in reading order, so a drawing has the same names for them however it was
 // made.
@@ -33,6 +33,12 @@ pub fn Face.of(drawn: [Plate]) -> Face {
     for spot in plate.spots { paint[spot] = index }
   }
 
+  // A lug only stays if its own plate still has the spot.
+  var bolted = Set<Spot>()
+  for index, plate in drawn {
+    bolted.extend(plate.lugs.filter(lug => paint.get(lug) == index))
+  }
+
   var plates = List<Plate>(), owners = Map<Spot, Size>()
   for start in paint.keys().sorted() {
     invariant is_index_of(owners, plates) and has_whole_pieces(owners, paint)
@@ -45,7 +51,8 @@ pub fn Face.of(drawn: [Plate]) -> Face {
     spots = pieces.assign(edit owners, paint, start, plates.size)
     whole = drawn[paint[start]]
     tap = if whole.tap is some(chosen) and spots.has(chosen) { whole.tap } else { none }
-    plates.push(Plate { spots, setback: whole.setback, tap })
+    lugs = spots.filter(spot => bolted.has(spot))
+    plates.push(Plate { spots, setback: whole.setback, tap, lugs })
   }
 
   Face { plates, owners }
@@ -78,6 +85,7 @@ pub fn Face.extend(edit self, from: Spot, to: Spot) {
     plate.spots.extend(@plates[other].spots)
     plate.setback = max(plate.setback, @plates[other].setback)
     plate.tap = plate.tap else @plates[other].tap
+    plate.lugs.extend(@plates[other].lugs)
   } else {
     plate.spots.push(to)
   }
@@ -93,4 +101,14 @@ pub fn Face.set_setback(edit self, index: Size, setback: Setback) {
 pub fn Face.toggle_tap(edit self, spot: Spot) {
   edit plate = @plates[@owner(spot) else return]
   plate.tap = if plate.tap == spot { none } else { spot }
+}
+
+// Puts a lug on each of these spots that has metal, or takes it off.
+pub fn Face.set_lugs(edit self, spots: [Spot], is_on: Bool) {
+  chosen = Set.of(spots)
+  for index in Set.of(spots.filter_map(spot => @owner(spot))) {
+    edit plate = @plates[index]
+    had = Set.of(plate.lugs)
+    plate.lugs = plate.spots.filter(spot => if chosen.has(spot) { is_on } else { had.has(spot) })
+  }
 }

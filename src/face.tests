@@ -91,8 +91,20 @@ test "joined plates keep a fixed tap, and if both have one, it's the pen's" {
   expect face.plates.map(plate => plate.tap) == [kept]
 }
 
+test "lugs survive joining and splitting, and go with their metal" {
+  var face = Face.of([strip([1, 2]), strip([3, 4, 5])])
+  face.set_lugs(in_first_row([1, 3, 5, 6]), true)
+  face.extend(Spot { row: 1, column: 3 }, Spot { row: 1, column: 2 })
+  expect face.plates.map(plate => grid.names(plate.lugs)) == ["r1c1 r1c3 r1c5"]
+  face.erase(in_first_row([3]))
+  face.extend(Spot { row: 1, column: 2 }, Spot { row: 1, column: 3 })
+  expect face.plates.map(plate => grid.names(plate.lugs)) == ["r1c1", "r1c5"]
+  face.lay(strip([4, 5]))
+  expect face.plates.map(plate => grid.names(plate.lugs)) == ["r1c1", ""]
+}
+
 // The model has no plates, only the metal on each spot. Metal with the same `sheet` is one piece.
-data Metal { sheet: Int, setback: Setback, has_tap: Bool = false }
+data Metal { sheet: Int, setback: Setback, has_tap: Bool = false, has_lug: Bool = false }
 data Model { metal: Map<Spot, Metal> = Map() }
 
 const new_sheet = -1
@@ -121,7 +133,7 @@ fn Model.renumber(edit self) {
 
 fn Model.extend(edit self, from: Spot, to: Spot) {
   pen = @metal.get(from) else return
-  if not @metal.has(to) { @metal[to] = Metal { ..pen, has_tap: false } }
+  if not @metal.has(to) { @metal[to] = Metal { ..pen, has_tap: false, has_lug: false } }
   if @metal[to].sheet == pen.sheet { return }
 
   (ours, theirs) = (@piece_at(from), @piece_at(to))
@@ -143,11 +155,12 @@ fn Model.plates(self) -> List<Plate> {
       spots,
       setback: @metal[spots[0]].setback,
       tap: spots.first_where(spot => @metal[spot].has_tap),
+      lugs: spots.filter(spot => @metal[spot].has_lug),
     }
   })
 }
 
-type Edit = draw(Step) | toggle_tap(Point) | trim(Point, Setback)
+type Edit = draw(Step) | toggle_tap(Point) | trim(Point, Setback) | set_lugs(Point, Point, Bool)
 
 fn apply_to_both(edit face: Face, edit model: Model, change: Edit) {
   match change {
@@ -175,18 +188,28 @@ fn apply_to_both(edit face: Face, edit model: Model, change: Edit) {
       if face.owner(a.spot()) is some(index) { face.set_setback(index, setback) }
       for spot in model.piece_at(a.spot()) { model.metal[spot].setback = setback }
     }
+    :set_lugs(a, b, is_on) => {
+      block = Block { from: a.spot(), to: b.spot() }
+      face.set_lugs(block.spots(), is_on)
+      for spot, edit metal in model.metal {
+        if block.has(spot) { metal.has_lug = is_on }
+      }
+    }
   }
 
   model.renumber()
 }
 
-test "any edits leave the plates, setbacks and taps that the model has" (changes: List<Edit>) {
+test "any edits leave the plates, setbacks, taps and lugs that the model has" (
+  changes: List<Edit>,
+) {
   var face = Face.new(), model = Model {}
 
-  // Each column starts as a plate, and two have taps, so that a short run can join them.
+  // Each column starts as a plate with a lug, and two have taps, so that a short run can join them.
   for column in 1..=4 {
     (top, bottom) = (Point { row: 1, column }, Point { row: 4, column })
     apply_to_both(edit face, edit model, :draw(:lay(top, bottom)))
+    apply_to_both(edit face, edit model, :set_lugs(top, top, true))
     if column <= 2 { apply_to_both(edit face, edit model, :toggle_tap(bottom)) }
   }
 

@@ -140,6 +140,14 @@ pub fn Layout.toggle_tap(edit self, side: Side, spot: Spot) {
   @change_face(side, (edit metal) => metal.toggle_tap(spot))
 }
 
+pub fn Layout.set_lugs(edit self, side: Side, spots: [Spot], is_on: Bool) {
+  @change_face(side, (edit metal) => metal.set_lugs(spots, is_on))
+}
+
+pub fn Layout.lugs(self, side: Side) -> List<Spot> {
+  @face(side).plates.flat_map(plate => plate.lugs)
+}
+
 // The first row that has anything in it.
 pub fn Layout.first_row(self) -> Int? {
   spots = @cells.keys() + @plate_ids().flat_map(id => @plate(id).spots)

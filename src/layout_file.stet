@@ -20,8 +20,8 @@ data SavedLayout {
   bottom_plates: List<SavedPlate>,
 }
 
-// `spots` is names such as r1c2, with spaces between them.
-data SavedPlate { spots: Text, setback_mm: Setback, tap: Text? }
+// `spots` and `lugs` are names such as r1c2, with spaces between them.
+data SavedPlate { spots: Text, setback_mm: Setback, tap: Text?, lugs: Text? }
 
 SavedLayout is Json { is_saved = true }
 
@@ -65,6 +65,7 @@ fn saved_plate(plate: Plate) -> SavedPlate {
     spots: grid.names(plate.spots),
     setback_mm: plate.setback,
     tap: plate.tap.map(spot => "{spot}"),
+    lugs: if plate.lugs.is_empty() { none } else { grid.names(plate.lugs) },
   }
 }
 
@@ -136,7 +137,18 @@ fn restore_plate(saved: SavedPlate) -> Plate {
     fail Invalid { reason: "the tap at {chosen} isn't on its plate" }
   }
 
-  Plate { spots, setback: saved.setback_mm, tap }
+  lugs = if saved.lugs is some(names) { restore_lugs(names, spots) } else { [] }
+  Plate { spots, setback: saved.setback_mm, tap, lugs }
+}
+
+fn restore_lugs(names: Str, spots: [Spot]) -> List<Spot> {
+  lugs = names.words().map(name => parse_spot(name))
+  covered = Set.of(spots)
+  if lugs.first_where(lug => not covered.has(lug)) is some(loose) {
+    fail Invalid { reason: "the lug at {loose} isn't on its plate" }
+  }
+
+  lugs
 }
 
 fn parse_spot(name: Str) -> Spot {

@@ -37,6 +37,11 @@ test "the file's format" {
   expect encode(drawn) == small_file and decode(small_file) == drawn
 }
 
+test "a plate's lugs are read in any order, and written in reading order" {
+  drawn = decode(small_file.replace(`"tap": "r1c2"`, `"lugs": "r1c2 r1c1"`))
+  expect encode(drawn) == small_file.replace(`"tap": "r1c2"`, `"lugs": "r1c1 r1c2"`)
+}
+
 test "a damaged file is refused, with the reason" {
   (good, bad, reason) = each(
     (`"series": 4,`, "", "series"),
@@ -52,6 +57,8 @@ test "a damaged file is refused, with the reason" {
     ("r1c3", "", "a top plate has no spots"),
     ("r1c3", "r1c1000", "isn't a spot"),
     (`"tap": "r1c2"`, `"tap": "r1c3"`, "the tap at r1c3 isn't on its plate"),
+    (`"tap": "r1c2"`, `"lugs": "r1c1 r1c3"`, "the lug at r1c3 isn't on its plate"),
+    (`"tap": "r1c2"`, `"lugs": "here"`, "isn't a spot"),
   )
   _ = decode(small_file.replace(good, bad)) catch e {
     expect e.reason.contains(reason)
@@ -67,7 +74,13 @@ test "a cell beyond the grid is refused" {
 
 type Near = Int where 1 <= it <= 5
 data Patch { top: Near, left: Near, bottom: Near, right: Near }
-type Step = cells(Patch, Orientation) | plate(Patch, Side) | erase(Patch, Side) | tap(Patch, Side)
+
+type Step =
+  | cells(Patch, Orientation)
+  | plate(Patch, Side)
+  | erase(Patch, Side)
+  | tap(Patch, Side)
+  | lugs(Patch, Side, Bool)
 
 fn Patch.spots(self) -> List<Spot> {
   Block {
@@ -86,6 +99,7 @@ test "any drawing comes back the same" (chosen: Design, rules: SpacingTable, ste
       :plate(patch, side) => drawn.lay_plate(side, patch.spots())
       :erase(patch, side) => drawn.erase_metal(side, patch.spots())
       :tap(patch, side) => drawn.toggle_tap(side, patch.spots()[0])
+      :lugs(patch, side, is_on) => drawn.set_lugs(side, patch.spots(), is_on)
     }
   }
 
