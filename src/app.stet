@@ -22,6 +22,7 @@ pub type Action =
   | erase
   | trim(Millimeters)
   | move_tap
+  | bolt_lugs
   | next_problem
   | undo
   | redo
@@ -103,6 +104,7 @@ pub fn App.act(edit self, action: Action) {
     :erase => @change_selection((edit draft, spots) => draft.erase_metal(side, spots))
     :trim(amount) => @trim(amount)
     :move_tap => @move_tap()
+    :bolt_lugs => @bolt_lugs()
     :next_problem => @go_to_next_problem()
     :undo => @undo()
     :redo => @redo()
@@ -176,6 +178,18 @@ fn App.move_tap(edit self) {
   }
 
   @commit(draft)
+}
+
+// Puts a lug on all the metal in the marked block. With no block, it puts one at the cursor, or
+// takes it off.
+fn App.bolt_lugs(edit self) {
+  side = @side
+  if @selection().spots().all(spot => @layout().plate_at(side, spot) is none) {
+    @notice.add("There's no plate here.")
+  }
+
+  is_on = @mark is not none or not @layout().lugs(side).has(@cursor)
+  @change_selection((edit draft, spots) => draft.set_lugs(side, spots, is_on))
 }
 
 fn App.change_selection(edit self, change: fn(edit Layout, [Spot])) {

@@ -49,7 +49,11 @@ pub fn draw(edit frame: Frame, state: App, side: Side) {
   draw_rulers(edit frame, window)
   warnings = warnings_for(state)
   draw_walls(edit frame, window, state, side, warnings)
-  for spot in window.block().spots() { draw_spot(edit frame, window, state, side, spot) }
+  lugs = Set.of(state.layout().lugs(side).filter(lug => window.block().has(lug)))
+  for spot in window.block().spots() {
+    draw_spot(edit frame, window, state, side, spot, lugs.has(spot))
+  }
+
   draw_voltages(edit frame, window, state, side, warnings)
   flag_problems(edit frame, window, state, side)
 }
@@ -139,16 +143,22 @@ fn plate_covering(state: App, side: Side, row: Int, across: Int) -> PlateId? {
   state.layout().plate_at(side, try Spot.covering(row, across))
 }
 
-fn draw_spot(edit frame: Frame, window: Window, state: App, side: Side, spot: Spot) {
+fn draw_spot(edit frame: Frame, window: Window, state: App, side: Side, spot: Spot, has_lug: Bool) {
   orientation = state.layout().cells.get(spot)
-  end: Str = match orientation {
-    some(cell) => if cell.positive_side == side { "(+)" } else { "(-)" }
-    none => " · "
+  pole: Str = match orientation {
+    some(cell) => if cell.positive_side == side { "+" } else { "-" }
+    none => "·"
   }
 
+  end = if has_lug { "[{pole}]" } else if orientation is none { " {pole} " } else { "({pole})" }
   plate = state.layout().plate_at(side, spot)
   is_selected = side == state.side and state.selection().has(spot)
-  style = Style { ..plate_style(state, plate), dim: orientation is none, reverse: is_selected }
+  style = Style {
+    ..plate_style(state, plate),
+    bold: has_lug,
+    dim: orientation is none and not has_lug,
+    reverse: is_selected,
+  }
 
   before = if spot == state.cursor { ">" } else { " " }
   after = if plate is some(id) and state.review.tap_on(id)?.spot == spot { "◆" } else { " " }

@@ -33,6 +33,7 @@ pub fn svg(found: Review, side: Side, name: Str) -> Text {
     + sheet.narrow_gaps(found)
     + plates.map(id => sheet.plate_label(found, id))
     + found.taps.filter(tap => tap.plate.side == side).map(tap => sheet.tap(tap))
+    + found.layout.lugs(side).map(spot => sheet.lug(spot))
   words = sheet.heading(found, name) + sheet.rulers(extent)
 
   width = mm(max(sheet.width, least_width * pitch) + 2.0 * margin * pitch)
@@ -129,6 +130,8 @@ fn Sheet.plate_label(self, found: Review, id: PlateId) -> Html {
 fn Sheet.tap(self, tap: Tap) -> Html {
   @text(@below(tap.spot, 0.3), "◆ {tap.name()}", 0.14, "#4a148c")
 }
+
+fn Sheet.lug(self, spot: Spot) -> Html { @text(@below(spot, -0.31), "■ lug", 0.14, "#0d47a1") }
 
 // A bar across each gap that fails.
 fn Sheet.narrow_gaps(self, found: Review) -> List<Html> {

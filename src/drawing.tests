@@ -212,6 +212,10 @@ fn Measured.check_marks(self, found: Review) {
   expect @picture.labels.count(label => label.words.starts_with("◆")) == taps.size
   expect taps.all(tap => @words_at(tap.spot).has("◆ V{tap.number}"))
 
+  lugs = found.layout.face(@side).plates.flat_map(plate => plate.lugs)
+  expect @picture.labels.count(label => label.words.starts_with("■")) == lugs.size
+  expect lugs.all(lug => @words_at(lug).has("■ lug"))
+
   // Each problem that names a gap has a bar across it.
   failed = found.problems.filter(each => {
     each.kind is :spacing and each.side == @side and each.detail.contains(" mm at ")
@@ -242,6 +246,8 @@ test "a pack is drawn to scale, with each mark in its place" {
   var drawn = each(good_pack(), folded_pack())
   drawn.set_spacing(SpacingTable.parse(each("21.6, 1; 30, 2", "5, 1")))
   drawn.toggle_tap(:bottom, Spot { row: 2, column: 3 })
+  drawn.set_lugs(:bottom, [Spot { row: 1, column: 1 }, Spot { row: 2, column: 3 }], true)
+  drawn.set_lugs(:top, [Spot { row: 1, column: 2 }], true)
   measure_both_faces(drawn)
 }
 

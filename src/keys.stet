@@ -23,6 +23,7 @@ pub table action_for(key: Key) -> Action? {
   :char('+') or :char('=') => :trim(0.25)
   :char('-')               => :trim(-0.25)
   :char('t')               => :move_tap
+  :char('g')               => :bolt_lugs
   :char('n')               => :next_problem
   :char('u')               => :undo
   :char('U')               => :redo
@@ -38,7 +39,7 @@ pub table action_for(key: Key) -> Action? {
 pub const help = """
   Arrows, h j k l  Move. 7 9 1 3 move diagonally, as on a keypad.
   Tab              Go to the other face.
-  v                Mark a block's corner, for c, C, f, x, p or e.
+  v                Mark a block's corner, for c, C, f, x, p, e or g.
   c  C             Place a cell with its + end up, or down.
   f  x             Flip a cell, or remove it.
   p, Space         Put the pen down or lift it. It draws on the plate at
@@ -47,10 +48,12 @@ pub const help = """
   e                Erase metal.
   +  -             Cut a plate's edge farther back, or less far.
   t                Fix a plate's tap here, or let it go.
+  g                Put a lug here or take it off, or put lugs on a block.
   n  r             Go to the next problem, or read the report.
   u  U             Undo, redo.
   s                Settings, and the spacing table.
   w  o  q          Save, export both faces and the report, quit.
 
   ◆ tap   ! problem   ━━ more than two cells' voltage   ══ too close
+  [+] lug
   """

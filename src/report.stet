@@ -15,6 +15,7 @@ pub fn write(found: Review, name: Str) -> Text {
     section("Parallel groups", ["From (-)", "To (+)", "Count", "Cells"], groups(found)),
     section("Plates", ["Plate", "Voltage", "Setback", "Covers"], plates(found)),
     section("Measuring taps", ["Tap", "Plate", "Face", "Spot", "Voltage"], taps(found)),
+    section("Lugs", ["Plate", "Face", "Spots"], lugs(found)),
     section(
       "Neighboring plates, highest voltage first",
       ["Plates", "Voltage", "Gap", "Needs", "Result", "Closest at"],
@@ -100,6 +101,12 @@ fn taps(found: Review) -> List<List<Text>> {
     "{tap.spot}",
     voltage(found, tap.plate),
   ])
+}
+
+fn lugs(found: Review) -> List<List<Text>> {
+  found.layout.plate_ids()
+    .filter(id => not found.layout.plate(id).lugs.is_empty())
+    .map(id => ["{id}", id.side.name, grid.names(found.layout.plate(id).lugs)])
 }
 
 fn voltage(found: Review, id: PlateId) -> Text {

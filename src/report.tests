@@ -39,6 +39,8 @@ test "the report on a good pack" {
     V1   T1     top     r1c1  3.6 V
     V2   B1     bottom  r1c1  7.2 V
 
+    Lugs: none
+
     Neighboring plates, highest voltage first
     Plates  Voltage  Gap   Needs  Result  Closest at
     B1 B2   7.2 V    1 mm  1 mm   ok      r1c1 r1c2
@@ -88,6 +90,13 @@ test "a fixed tap and the whole spacing table are listed" {
   text = report_on(drawn, "15, 1; 60, 2.5")
   expect rows_of(text, "Measuring taps")[1] == "V1 T1 top r2c2 3.6 V"
   expect rows_of(text, "Spacing table") == ["15 V 1 mm", "60 V 2.5 mm"]
+}
+
+test "each plate's lugs are listed" {
+  var drawn = sketch("-+/-+", "aa/aa", "ab/ab")
+  drawn.set_lugs(:top, [Spot { row: 2, column: 1 }], true)
+  drawn.set_lugs(:bottom, [Spot { row: 2, column: 2 }, Spot { row: 1, column: 2 }], true)
+  expect rows_of(report_on(drawn), "Lugs") == ["T1 top r2c1", "B2 bottom r1c2 r2c2"]
 }
 
 test "any report lists every plate, and each cell between the plates that it joins" (

@@ -163,6 +163,19 @@ test "the pen and t work on the face that's shown" {
   expect screen_of(good_pack(), "\tjlt\t").contains("tap V1 at r1c1")
 }
 
+test "g puts a lug on the metal at the cursor, or takes it off" {
+  expect screen_of(good_pack(), each("g", "ggu", "guU")).contains(">[+]◆")
+  expect not screen_of(good_pack(), each("gg", "gu", "g\t", "gep", "gvp")).contains("[")
+  expect screen_after("pg").contains(">[·]")
+  expect screen_after(each("cg", "cvlg")).contains("There's no plate here.")
+}
+
+test "with a block marked, g puts a lug on all of this face's metal there, as one step" {
+  expect screen_of(good_pack(), "gvjlllllg").count("[") == 8
+  expect screen_of(good_pack(), each("gvjlllllgu", "gvg")).count("[") == 1
+  expect screen_of(good_pack(), "vjlllllg\t").count("[") == 0
+}
+
 test "the plate at the cursor has its own voltage, or none in a short" {
   expect screen_of(good_pack(), "ll").contains("r1c3  T2: 10.8 V,")
   expect screen_of(good_pack(), "llf").contains("r1c3  T2: no voltage,")
@@ -223,7 +236,7 @@ test "a label doesn't hide a wall that's too close" {
     """)
 }
 
-const any_key = "hjkl7913\tvcCfxppe+-tnuUsr?q\r\x1b5"
+const any_key = "hjkl7913\tvcCfxppe+-tgnuUsr?q\r\x1b5"
 
 type Columns = Int where 1 <= it <= 130
 type Rows = Int where 1 <= it <= 30
