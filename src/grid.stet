@@ -24,6 +24,10 @@ pub table Direction | rows: Int | halves: Int {
   north_east        | -1        | 1
 }
 
+pub fn Direction.turned(self, sixths: Int) -> Direction {
+  Direction.all[(Int(self) + sixths).floor_mod(6)]
+}
+
 pub fn Spot.at(row: Int, column: Int) -> Spot? {
   Spot { row: try Coordinate.of(row), column: try Coordinate.of(column) }
 }

@@ -44,7 +44,7 @@ pub fn rims(plate: Plate, pitch: F64) -> List<List<Corner>> {
 fn turn(edge: Edge, covered: Set<Spot>, pitch: F64, setback: F64) -> (Corner, Edge) {
   middle = center(edge.spot, pitch)
   sixths = F64(Int(edge.facing))
-  ahead = turned(edge.facing, 1)
+  ahead = edge.facing.turned(1)
   spot = covered_neighbor(covered, edge.spot, ahead) else {
     tip = middle.moved(sixths + 0.5, tile_radius(pitch - 2.0 * setback))
     return (:sharp(tip), Edge { ..edge, facing: ahead })
@@ -53,16 +53,12 @@ fn turn(edge: Edge, covered: Set<Spot>, pitch: F64, setback: F64) -> (Corner, Ed
   notch = middle.moved(sixths + 0.5, tile_radius(pitch))
   corner =
     Corner.rounded(from: notch.moved(sixths, -setback), to: notch.moved(sixths - 1.0, -setback))
-  (corner, Edge { spot, facing: turned(edge.facing, -1) })
+  (corner, Edge { spot, facing: edge.facing.turned(-1) })
 }
 
 fn covered_neighbor(covered: Set<Spot>, spot: Spot, direction: Direction) -> Spot? {
   next = try spot.neighbor(direction)
   if covered.has(next) { next } else { none }
-}
-
-fn turned(direction: Direction, sixths: Int) -> Direction {
-  Direction.all[(Int(direction) + sixths).floor_mod(6)]
 }
 
 // The angle is in sixths of a turn, clockwise from east.
