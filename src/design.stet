@@ -2,12 +2,21 @@
 
 pub type Volts = Decimal(2)
 pub type Millimeters = Decimal(2)
+pub type Amperes = Decimal(2)
 pub type CellVolts = Volts where 0.01 <= it <= 99.99
 pub type Pitch = Millimeters where 5 <= it <= 200
 
 // This is never zero, so plates that lie side by side never touch.
 pub type Setback = Millimeters where 0.05 <= it <= 50
 pub type Count = Int where 1 <= it <= 999_999
+
+pub type PeakCurrent = Amperes where 0.01 <= it <= 9999.99
+
+// What each millimeter of a plate's width can carry.
+pub type Rating = Amperes where 0.01 <= it <= 9999.99
+
+// What the plates' current is judged by. `peak` is the whole module's.
+pub data Duty { peak: PeakCurrent, rating: Rating }
 
 pub data Design {
   // The intended number of groups in the chain, and of cells in each group.
@@ -18,6 +27,21 @@ pub data Design {
   pitch: Pitch = 22,
   // How far a new plate's edge is cut back from the halfway line between two cells.
   setback: Setback = 0.5,
+  // Without this, current isn't checked.
+  duty: Duty? = none,
+}
+
+pub data HalfDuty {}
+
+pub HalfDuty is Shown {
+  fn text(self) -> Text {
+    "Peak current and Plate rating have to be both given, or both blank"
+  }
+}
+
+pub fn Duty.of(peak: PeakCurrent?, rating: Rating?) -> Duty? {
+  if (peak is none) != (rating is none) { fail HalfDuty {} }
+  Duty { peak: try peak, rating: try rating }
 }
 
 // A plate that's cut back by much more than a quarter of the pitch would fall apart between two

@@ -38,6 +38,10 @@ fn settings(edit state: App) {
       "Lengths are in millimeters. Each row of the table is the highest voltage that it covers and the smallest gap, as in: 15, 1; 60, 2.5",
       style: Style { dim: true },
     )
+    ui.text(
+      "The peak current is the whole module's, in amperes, and the rating is in amperes per millimeter of width. With both blank, current isn't checked.",
+      style: Style { dim: true },
+    )
     if not state.form.error.is_empty() { ui.text(state.form.error, style: Style { color: :red }) }
     ui.label("Tab next field  Enter apply  Esc cancel", style: Style { dim: true })
     if ui.is_pressed(:escape) { state.dialog = none }

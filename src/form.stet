@@ -1,5 +1,7 @@
 // The settings, as the user types them.
-import ./design { CellVolts, Count, Design, Millimeters, Pitch, Setback, Volts }
+import ./design {
+  Amperes, CellVolts, Count, Design, Duty, Millimeters, PeakCurrent, Pitch, Rating, Setback, Volts,
+}
 import ./layout { Layout }
 import ./spacing_table { SpacingTable }
 
@@ -10,10 +12,12 @@ pub table Field | title: Str              | hint: Str {
   pitch         | "Cell pitch"            | "millimeters, from 5 to 200"
   setback       | "Setback of new plates" | "millimeters, from 0.05 to a quarter of the pitch"
   spacing       | "Spacing table"         | "VOLTS, MM; VOLTS, MM; …"
+  peak_current  | "Peak current"          | "amperes, from 0.01 to 9999.99"
+  plate_rating  | "Plate rating"          | "amperes per millimeter, from 0.01 to 9999.99"
 }
 
 // `typed` has an entry for each Field.
-pub data Form { typed: [Text; 6], error: Text = "" }
+pub data Form { typed: [Text; 8], error: Text = "" }
 
 data BadField { field: Field }
 
@@ -31,12 +35,18 @@ pub fn Form.of(drawn: Layout) -> Form {
       chosen.pitch.text().without_trailing_zeros(),
       chosen.setback.text().without_trailing_zeros(),
       drawn.spacing.written(),
+      chosen.duty.map(duty => Text(duty.peak.text().without_trailing_zeros())) else "",
+      chosen.duty.map(duty => Text(duty.rating.text().without_trailing_zeros())) else "",
     ],
   }
 }
 
 fn Form.parsed<T: Owned>(self, field: Field, parse: fn(Str) -> T?) -> T {
   parse(@typed[Int(field)].trim()) else fail BadField { field }
+}
+
+fn Form.unless_blank<T: Owned>(self, field: Field, parse: fn(Str) -> T?) -> T? {
+  if @typed[Int(field)].is_blank() { none } else { some(@parsed(field, parse)) }
 }
 
 // The layout with these settings.
@@ -47,6 +57,10 @@ pub fn Form.applied_to(self, take drawn: Layout) -> Layout {
     cell_volts: @parsed(:cell_volts, text => CellVolts.of(try Volts.read(text))),
     pitch: @parsed(:pitch, text => Pitch.of(try Millimeters.read(text))),
     setback: @parsed(:setback, text => Setback.of(try Millimeters.read(text))),
+    duty: Duty.of(
+      @unless_blank(:peak_current, text => PeakCurrent.of(try Amperes.read(text))),
+      @unless_blank(:plate_rating, text => Rating.of(try Amperes.read(text))),
+    ),
   })
 
   drawn.set_spacing(SpacingTable.parse(@typed[Int(Field.spacing)]))

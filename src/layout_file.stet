@@ -1,6 +1,6 @@
 // A layout as a JSON file, which people can read, compare and generate.
 import json { Json }
-import ./design { CellVolts, Count, Design, Pitch, Setback }
+import ./design { CellVolts, Count, Design, Duty, PeakCurrent, Pitch, Rating, Setback }
 import ./face { Face, Plate }
 import ./grid { Spot }
 import ./layout { Layout, Orientation, Side }
@@ -14,6 +14,8 @@ data SavedLayout {
   pitch_mm: Pitch,
   new_plate_setback_mm: Setback,
   spacing_table: Text,
+  peak_amperes: PeakCurrent?,
+  plate_amperes_per_mm: Rating?,
   // A line for each row, with + or - for the end of each cell that faces up, and a dot for no cell.
   cells: List<Text>,
   top_plates: List<SavedPlate>,
@@ -40,6 +42,8 @@ pub fn encode(drawn: Layout) -> Text {
     pitch_mm: chosen.pitch,
     new_plate_setback_mm: chosen.setback,
     spacing_table: drawn.spacing.written(),
+    peak_amperes: chosen.duty?.peak,
+    plate_amperes_per_mm: chosen.duty?.rating,
     cells: cell_rows(drawn),
     top_plates: drawn.top.plates.map(plate => saved_plate(plate)),
     bottom_plates: drawn.bottom.plates.map(plate => saved_plate(plate)),
@@ -81,6 +85,7 @@ fn restore(saved: SavedLayout) -> Layout {
       cell_volts: saved.cell_volts,
       pitch: saved.pitch_mm,
       setback: saved.new_plate_setback_mm,
+      duty: Duty.of(saved.peak_amperes, saved.plate_amperes_per_mm),
     },
     restore_cells(saved.cells),
     restore_face(:top, saved.top_plates),

@@ -37,6 +37,13 @@ test "the file's format" {
   expect encode(drawn) == small_file and decode(small_file) == drawn
 }
 
+test "a file has the peak current and the rating only if they're set" {
+  expect decode(small_file).design.duty is none
+  added = "\"peak_amperes\": 57.70,\n  \"plate_amperes_per_mm\": 5.00,\n  \"cells\""
+  file = small_file.replace(`"cells"`, added)
+  expect decode(file).design.duty == Duty { peak: 57.7, rating: 5 } and encode(decode(file)) == file
+}
+
 test "a plate's lugs are read in any order, and written in reading order" {
   drawn = decode(small_file.replace(`"tap": "r1c2"`, `"lugs": "r1c2 r1c1"`))
   expect encode(drawn) == small_file.replace(`"tap": "r1c2"`, `"lugs": "r1c1 r1c2"`)
@@ -51,6 +58,9 @@ test "a damaged file is refused, with the reason" {
     ("0.75", "0", "setback_mm"),
     ("0.75", "5.75", "a quarter of the pitch"),
     ("1000, 1", "1000", "spacing row"),
+    (`"series": 4`, `"series": 4, "peak_amperes": 60`, "both given"),
+    (`"series": 4`, `"series": 4, "plate_amperes_per_mm": 5`, "both given"),
+    (`"series": 4`, `"series": 4, "peak_amperes": 60, "plate_amperes_per_mm": 0`, "per_mm"),
     ("+.-", "+x-", "row 1 of the cells"),
     ("r1c3", "r1c2", "r1c2 is covered twice on the top face"),
     ("r1c3", "r1c3 r1c5", "the top plate at r1c3 isn't one piece"),

@@ -212,6 +212,30 @@ test "a setting that's refused changes nothing, and says why" {
   expect screen.contains(reason) and screen.contains("PASS") and screen.contains("Settings")
 }
 
+fn set_current(peak: Str, rating: Str) -> Text {
+  "s\t\t\t\t\t\t{clear_field}{peak}\t{clear_field}{rating}\r"
+}
+
+test "a peak current and a rating are refused alone, or out of range" {
+  (peak, rating, reason) = each(
+    ("60", "", "have to be both given, or both blank."),
+    (" ", "5", "have to be both given, or both blank."),
+    ("60", "0", "Plate rating has to be amperes per millimeter, from 0.01 to 9999.99."),
+    ("10000", "5", "Peak current has to be amperes, from 0.01 to 9999.99."),
+    ("60.001", "5", "Peak current has to be"),
+    ("x", "x", "Peak current has to be"),
+  )
+  screen = screen_of(good_pack(), set_current(peak, rating))
+  expect screen.contains(reason) and screen.contains("PASS") and screen.contains("Esc cancel")
+  expect not screen.contains("pack*")
+}
+
+test "a peak current and a rating are set together, and cleared together" {
+  typed = set_current("9999.99", "0.01")
+  expect screen_of(good_pack(), typed).contains("pack*")
+  expect not screen_of(good_pack(), typed + each(Text("u"), set_current("", ""))).contains("pack*")
+}
+
 test "keys don't reach the board through a dialog" {
   expect screen_of(good_pack(), each("sx", "?x")).contains("12 cells")
   expect screen_after("?").contains("Erase metal") and screen_after("?").contains("too close")
