@@ -56,3 +56,5 @@ pub fn Design.goal(self) -> Text { "{@series}S{@parallel}P" }
 pub fn format_volts(volts: Volts) -> Text { "{volts.text().without_trailing_zeros()} V" }
 
 pub fn format_length(length: Millimeters) -> Text { "{length.text().without_trailing_zeros()} mm" }
+
+pub fn format_amperes(amperes: Amperes) -> Text { "{amperes.text().without_trailing_zeros()} A" }

@@ -13,6 +13,7 @@ pub table Kind     | title: Str {
   group_size       | "Group size"
   chain_length     | "Chain length"
   spacing          | "Spacing"
+  current          | "Current"
 }
 
 // `spots` is where to look. `side` is none if the problem isn't on just one face.

@@ -1,6 +1,7 @@
 // Everything that the program works out about a drawing.
 import ./circuit { Circuit }
 import ./clearance { Clearance }
+import ./current { Findings }
 import ./design { Volts, format_volts }
 import ./faults
 import ./layout { Layout, PlateId }
@@ -14,6 +15,8 @@ pub type Review {
   pub readonly circuit: Circuit,
   pub readonly chain: List<PlateId>?,
   pub readonly clearances: List<Clearance>,
+  // This is none if current isn't checked, or can't be judged yet.
+  pub readonly current: Findings?,
   pub readonly taps: List<Tap>,
   pub readonly problems: List<Problem>,
   pub readonly passes: Bool,
@@ -56,8 +59,11 @@ pub fn Review.of(take drawn: Frozen<Layout>) -> Review {
     []
   }
 
+  loads = if chain is some(in_order) { current.judge(drawn.value, found, in_order) } else { none }
   problems = (
-    faults.find(drawn.value, found) + clearance.problems(clearances, above_table, drawn.value)
+    faults.find(drawn.value, found)
+      + clearance.problems(clearances, above_table, drawn.value)
+      + (loads?.problems(drawn.value) else [])
   ).sorted_by(each => Int(each.kind))
 
   // Each of these would also be a problem. Asking again is what lets the verdict be proved.
@@ -68,9 +74,19 @@ pub fn Review.of(take drawn: Frozen<Layout>) -> Review {
     and soundness.check(found.cells, plates, drawn.design.parallel)
     and clearances.all(each => each.outcome is :wide_enough(_))
     and above_table.is_empty()
+    and (drawn.design.duty is none or loads?.are_fine() == true)
 
   placed = if chain is some(in_order) { taps.place(drawn.value, in_order) } else { [] }
-  Review { layout: drawn, circuit: found, chain, clearances, taps: placed, problems, passes }
+  Review {
+    layout: drawn,
+    circuit: found,
+    chain,
+    clearances,
+    current: loads,
+    taps: placed,
+    problems,
+    passes,
+  }
 }
 
 fn has_levels_in_order(found: Circuit, plates: [PlateId]) -> Bool {

@@ -1,6 +1,6 @@
 // Layouts for tests, written as pictures. Rows are separated by slashes. In `cells`, + and - are
 // the ends that face up. On a face, spots with the same letter are one plate. A dot is nothing.
-import ./design { Design, Millimeters, Pitch }
+import ./design { Design, Duty, Millimeters, PeakCurrent, Pitch }
 import ./grid { Block, Spot }
 import ./layout { Layout, Orientation, Side }
 import ./spacing_table { Gap, SpacingTable }
@@ -37,6 +37,34 @@ pub fn good_pack() -> Layout { sketch("+-+-/+-+-/+-+-", "aabb/aabb/aabb", "abbc/
 pub fn folded_pack() -> Layout {
   var drawn = sketch("+-+-/-+-+", "aabb/ddcc", "abbc/eddc")
   drawn.set_design(Design { series: 8, parallel: 1 })
+  drawn
+}
+
+pub fn at(name: Str) -> Spot { Spot.parse(name) else panic("{name} isn't a spot") }
+
+// examples/module.json, with B1 cut back so that it passes.
+pub fn example_module() -> Layout {
+  var drawn = sketch(
+    "+-+-+-/".repeat(3) + "-+-+-+/".repeat(3),
+    "aabbcc/".repeat(3) + "ddeeff/".repeat(3),
+    "abbccd/".repeat(3) + "effggd/".repeat(3),
+  )
+  drawn.set_design(Design { series: 12, parallel: 3 })
+  drawn.set_spacing(SpacingTable.parse("15, 0.5; 40, 1; 60, 1.5; 150, 2.5; 500, 4"))
+  drawn.set_setback(layout.PlateId { side: :bottom, index: 0 }, 1)
+  drawn
+}
+
+// The layout with this peak current, and plates that carry 5 A for each millimeter.
+pub fn rated(take drawn: Layout, peak: PeakCurrent) -> Layout {
+  drawn.set_design(Design { ..drawn.design, duty: Duty { peak, rating: 5 } })
+  drawn
+}
+
+// The example, with a lug in the middle of each terminal.
+pub fn bolted_module(peak: PeakCurrent) -> Layout {
+  var drawn = rated(example_module(), peak)
+  drawn.set_lugs(:bottom, [at("r2c1"), at("r5c1")], true)
   drawn
 }
 
