@@ -64,10 +64,10 @@ pub fn Neck.spots(self) -> List<Spot> {
   Set.of(@joins.map(join => join.0) + @joins.map(join => join.1)).keys().sorted()
 }
 
+pub fn Neck.load(self) -> Text { "{format_amperes(@amperes)} through {format_length(@width)}" }
+
 pub Neck is Shown {
-  fn text(self) -> Text {
-    "{format_amperes(@amperes)} through {format_length(@width)}, which needs {format_length(@needed)}"
-  }
+  fn text(self) -> Text { "{@load()}, which needs {format_length(@needed)}" }
 }
 
 pub fn Findings.narrow_necks(self) -> List<Neck> { @necks.filter(neck => neck.is_too_narrow()) }

@@ -2,7 +2,8 @@
 import unicode
 import ./circuit { Group }
 import ./clearance { Clearance }
-import ./design { format_length, format_volts }
+import ./current { Neck }
+import ./design { format_amperes, format_length, format_volts }
 import ./grid
 import ./layout { PlateId }
 import ./review { Review }
@@ -11,11 +12,13 @@ pub fn write(found: Review, name: Str) -> Text {
   [
     "Connection report for {name}\n",
     summary(found),
+    "{current_basis(found)}\n",
     problems(found),
     section("Parallel groups", ["From (-)", "To (+)", "Count", "Cells"], groups(found)),
     section("Plates", ["Plate", "Voltage", "Setback", "Covers"], plates(found)),
     section("Measuring taps", ["Tap", "Plate", "Face", "Spot", "Voltage"], taps(found)),
     section("Lugs", ["Plate", "Face", "Spots"], lugs(found)),
+    necks(found),
     section(
       "Neighboring plates, highest voltage first",
       ["Plates", "Voltage", "Gap", "Needs", "Result", "Closest at"],
@@ -31,6 +34,14 @@ pub fn cell_count(found: Review) -> Text {
   cells = found.layout.cells
   upright = cells.count((_, orientation) => orientation is :upright)
   "{cells.size.with_noun("cell", "cells")} ({upright} upright, {cells.size - upright} flipped)"
+}
+
+// Says what current was judged by, or why it wasn't.
+pub fn current_basis(found: Review) -> Text {
+  duty = found.layout.design.duty else return "Current not checked"
+  settings =
+    "Peak current {format_amperes(duty.peak)}, plate rating {format_amperes(duty.rating)}/mm"
+  if found.current is none { "{settings}. Current isn't judged" } else { settings }
 }
 
 fn summary(found: Review) -> Text {
@@ -107,6 +118,31 @@ fn lugs(found: Review) -> List<List<Text>> {
   found.layout.plate_ids()
     .filter(id => not found.layout.plate(id).lugs.is_empty())
     .map(id => ["{id}", id.side.name, grid.names(found.layout.plate(id).lugs)])
+}
+
+fn necks(found: Review) -> Text {
+  if found.layout.design.duty is none { return "Necks: not checked\n" }
+  findings = found.current
+    else return "Necks: not judged until there's a single chain whose groups all have the intended size\n"
+
+  with_neck = Set.of(findings.necks.map(neck => neck.plate))
+  var rows = findings.necks.map(neck => neck_row(neck))
+  for id in found.layout.plate_ids().filter(id => not with_neck.has(id)) {
+    finding: Text = if findings.without_lug.has(id) { "NO LUG" } else { "no neck" }
+    rows.push(["{id}", "-", "-", finding])
+  }
+
+  section("Necks, most loaded first", ["Plate", "Carries", "Needs", "Result", "Between"], rows)
+}
+
+fn neck_row(neck: Neck) -> List<Text> {
+  [
+    "{neck.plate}",
+    neck.load(),
+    format_length(neck.needed),
+    if neck.is_too_narrow() { "TOO NARROW" } else { "ok" },
+    neck.joins.map(((here, there)) => "{here}-{there}").join(" "),
+  ]
 }
 
 fn voltage(found: Review, id: PlateId) -> Text {

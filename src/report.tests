@@ -1,7 +1,7 @@
 import ./design { Design }
 import ./grid { Spot }
 import ./layout { Layout }
-import ./sketch { Doodle, sketch }
+import ./sketch { Doodle, at, bolted_module, example_module, rated, sketch }
 import ./spacing_table { SpacingTable }
 
 fn report_on(take drawn: Layout, rules: Str = "15, 1") -> Text {
@@ -19,6 +19,8 @@ test "the report on a good pack" {
     Makes:      2S2P, 7.2 V
     Intended:   2S2P, of 3.6 V cells at a pitch of 22 mm
     Terminals:  negative on B2, positive on B1
+
+    Current not checked
 
     Problems: none
 
@@ -40,6 +42,8 @@ test "the report on a good pack" {
     V2   B1     bottom  r1c1  7.2 V
 
     Lugs: none
+
+    Necks: not checked
 
     Neighboring plates, highest voltage first
     Plates  Voltage  Gap   Needs  Result  Closest at
@@ -97,6 +101,31 @@ test "each plate's lugs are listed" {
   drawn.set_lugs(:top, [Spot { row: 2, column: 1 }], true)
   drawn.set_lugs(:bottom, [Spot { row: 2, column: 2 }, Spot { row: 1, column: 2 }], true)
   expect rows_of(report_on(drawn), "Lugs") == ["T1 top r2c1", "B2 bottom r1c2 r2c2"]
+}
+
+test "the report gives both settings, and every plate's neck with its place" {
+  var drawn = rated(example_module(), 60)
+  drawn.set_lugs(:bottom, [at("r4c1"), at("r5c1"), at("r6c1")], true)
+  text = write(Review.of(Frozen.of(drawn)), "pack")
+  expect text.contains("\nPeak current 60 A, plate rating 5 A/mm\n")
+  expect not text.contains("not checked") and not text.contains("judged")
+  expect text.contains(
+    "2. Current: B4 carries 60 A through 11.54 mm, which needs 12 mm (at r3c6 r4c6)"
+  )
+
+  rows = rows_of(text, "Necks, most loaded first")
+  expect rows[0] == "B4 60 A through 11.54 mm 12 mm TOO NARROW r3c6-r4c6"
+  expect rows[1]
+    == "T1 60 A through 49.38 mm 12 mm ok r1c1-r1c2 r1c2-r2c1 r2c1-r2c2 r2c1-r3c2 r3c1-r3c2"
+  expect rows[11..] == ["B1 - - NO LUG", "B5 - - no neck"]
+}
+
+test "the report says when current isn't judged, and gives no neck" {
+  var drawn = bolted_module(60)
+  if each(true, false) { drawn.flip_cells([at("r1c1")]) } else { drawn.remove_cells([at("r1c1")]) }
+  text = write(Review.of(Frozen.of(drawn)), "pack")
+  expect text.contains("Peak current 60 A, plate rating 5 A/mm. Current isn't judged\n")
+  expect text.contains("Necks: not judged until") and not text.contains(" A through ")
 }
 
 test "any report lists every plate, and each cell between the plates that it joins" (
