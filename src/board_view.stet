@@ -54,6 +54,7 @@ pub fn draw(edit frame: Frame, state: App, side: Side) {
     draw_spot(edit frame, window, state, side, spot, lugs.has(spot))
   }
 
+  draw_narrow_necks(edit frame, window, state, side)
   draw_voltages(edit frame, window, state, side, warnings)
   flag_problems(edit frame, window, state, side)
 }
@@ -165,11 +166,24 @@ fn draw_spot(edit frame: Frame, window: Window, state: App, side: Side, spot: Sp
   frame.put(window.x(spot.across()) - 2, window.y(spot.row) + 1, "{before}{end}{after}", style)
 }
 
-// A drawing that's half done is full of problems, so this only flags reversed cells, narrow gaps
-// and the problem that the user has gone to.
+// A dashed line runs across the metal, where a wall would be if the plate were cut there.
+fn draw_narrow_necks(edit frame: Frame, window: Window, state: App, side: Side) {
+  for (here, there) in state.review.overloaded_joins(side) {
+    if not window.block().has(here) and not window.block().has(there) { continue }
+    left = min(here.across(), there.across())
+    if here.row == there.row {
+      frame.put(window.x(left + 1), window.y(here.row) + 1, "╎", alarm)
+    } else {
+      frame.put(window.x(left) + 1, window.y(there.row), "╌".repeat(half_width - 1), alarm)
+    }
+  }
+}
+
+// A drawing that's half done is full of problems, so this only flags reversed cells, narrow gaps,
+// problems of current and the problem that the user has gone to.
 fn flag_problems(edit frame: Frame, window: Window, state: App, side: Side) {
   for index, each in state.review.problems {
-    is_flagged = each.kind is :reversed_cell | :spacing or index == state.shown_problem
+    is_flagged = each.kind is :reversed_cell | :spacing | :current or index == state.shown_problem
     if not is_flagged or each.side == side.other() { continue }
     for spot in each.spots.filter(spot => window.block().has(spot)) {
       frame.put(window.x(spot.across()) + 2, window.y(spot.row) + 1, "!", alarm)

@@ -55,5 +55,5 @@ pub const help = """
   w  o  q          Save, export both faces and the report, quit.
 
   ◆ tap   ! problem   ━━ more than two cells' voltage   ══ too close
-  [+] lug
+  [+] lug   ╌╌ a neck that's too narrow for its current
   """

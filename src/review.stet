@@ -4,7 +4,8 @@ import ./clearance { Clearance }
 import ./current { Findings }
 import ./design { Volts, format_volts }
 import ./faults
-import ./layout { Layout, PlateId }
+import ./grid { Spot }
+import ./layout { Layout, PlateId, Side }
 import ./problem { Problem }
 import ./soundness
 import ./taps { Tap }
@@ -115,6 +116,12 @@ pub fn Review.shade(self, plate: PlateId, count: Int) -> Int? {
 }
 
 pub fn Review.tap_on(self, plate: PlateId) -> Tap? { @taps.get(try @circuit.level(plate)) }
+
+// The joins of every neck on this face that's too narrow.
+pub fn Review.overloaded_joins(self, side: Side) -> List<(Spot, Spot)> {
+  findings = @current else return []
+  findings.narrow_necks().filter(neck => neck.plate.side == side).flat_map(neck => neck.joins)
+}
 
 // What the drawing really makes, such as "4S3P, 14.4 V".
 pub fn Review.pack(self) -> Text {

@@ -18,6 +18,7 @@ pub fn show(edit state: App) {
   headline(state)
   faces(state)
   inspector(state)
+  if state.layout().design.duty is not none { ui.label(neck_at_cursor(state)) }
   problem_list(state)
   status_line(state)
 
@@ -76,6 +77,15 @@ fn inspector(state: App) {
   }
 
   ui.label("{state.cursor}  {id}: {volts}, setback {setback}{tap}")
+}
+
+fn neck_at_cursor(state: App) -> Text {
+  findings = state.review.current
+    else return "Current isn't judged until there's one chain, with groups of the intended size."
+  id = state.plate() else return "Neck: no plate"
+  if findings.without_lug.has(id) { return "Neck: not judged until {id} has a lug" }
+  neck = findings.necks.first_where(each => each.plate == id) else return "Neck: none"
+  "Neck at {neck.joins[0].0}: {neck}"
 }
 
 // With no problems to list, this shows the highest voltages between neighbors.

@@ -1,7 +1,7 @@
 // A Session runs the view with no terminal.
 import ./layout { Layout }
 import ./layout_file
-import ./sketch { folded_pack, good_pack, row_of }
+import ./sketch { bolted_module, example_module, folded_pack, good_pack, rated, row_of }
 import ./spacing_table { SpacingTable }
 
 fn screen_of(take start: Layout, typed: Str, size: (Int, Int) = (80, 24)) -> Text {
@@ -234,6 +234,52 @@ test "a peak current and a rating are set together, and cleared together" {
   typed = set_current("9999.99", "0.01")
   expect screen_of(good_pack(), typed).contains("pack*")
   expect not screen_of(good_pack(), typed + each(Text("u"), set_current("", ""))).contains("pack*")
+}
+
+test "n goes to a terminal with no lug, to a stray lug and to a neck, each on its face" {
+  typed = set_current("60", "5")
+  expect screen_of(example_module(), typed + "nn").contains("r4c1  B5:")
+  screen = screen_of(example_module(), typed + "nnn")
+  expect screen.contains("3/3 Current: B4 carries 60 A through 11.54 mm, which needs 12 mm")
+  expect screen.contains("Bottom face") and screen.contains("r3c6  B4:")
+
+  stray = screen_of(bolted_module(57.7), "jlllg\thhn")
+  expect stray.contains("1/1 Current: T2 has a lug, but isn't a terminal")
+  expect stray.contains("r2c4  T2:") and stray.contains(">[-]!")
+  expect screen_of(bolted_module(57.7), "llgu").contains("PASS")
+}
+
+test "the screen gives the neck of the plate at the cursor" {
+  (typed, line) = each(
+    ("", "Neck at r1c1: 57.7 A through 49.38 mm, which needs 11.54 mm"),
+    ("\tlllll", "Neck at r3c6: 57.7 A through 11.54 mm, which needs 11.54 mm"),
+    ("\tvjjg", "Neck: none"),
+    ("\tjg", "Neck: not judged until B1 has a lug"),
+    ("llllll", "Neck: no plate"),
+    ("f", "Current isn't judged until there's one chain, with groups of the intended size."),
+  )
+  screen = screen_of(bolted_module(57.7), typed)
+  expect screen.contains(line) and screen.contains("q quit")
+  expect not screen_of(example_module(), typed).contains("Neck")
+}
+
+test "a neck is marked on its own face, and only if it fails" {
+  expect shows(screen_of(bolted_module(60), "\t"), """
+    │ (+)!│
+    ╮╌╌╰──╮
+    │ (-)!│
+    """)
+  expect screen_of(bolted_module(300), "").contains("(+)!╎ (-)!")
+  for screen in [screen_of(bolted_module(60), ""), screen_of(bolted_module(57.7), "\t")] {
+    expect not screen.contains("╌") and not screen.contains("!")
+  }
+}
+
+test "the help and the settings fit on the smallest screen, even with a long table" {
+  help = screen_of(rated(good_pack(), 60), "?")
+  expect help.contains("Arrows") and help.contains("too narrow for its current")
+  settings = screen_after("s\t\t\t\t\t{"1, 1; ".repeat(60)}\t60\r")
+  expect ["Groups in series", "or both blank.", "Esc cancel"].all(part => settings.contains(part))
 }
 
 test "keys don't reach the board through a dialog" {
