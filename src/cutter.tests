@@ -100,6 +100,7 @@ pub data Picture {
   circles: List<Circle> = [],
   labels: List<Label> = [],
   lines: List<Cut> = [],
+  dashed_lines: List<Cut> = [],
 }
 
 pub fn Picture.read(source: Str) -> Picture {
@@ -112,7 +113,8 @@ pub fn Picture.read(source: Str) -> Picture {
       "circle" =>
         picture.circles.push(Circle { center: tag.point("cx", "cy"), radius: tag.number("r") })
       "text" => picture.labels.push(Label { at: tag.point("x", "y"), words: tag.words })
-      "line" => picture.lines.push(Cut { from: tag.point("x1", "y1"), to: tag.point("x2", "y2") })
+      "line" if tag.attributes.has("stroke-dasharray") => picture.dashed_lines.push(tag.line())
+      "line" => picture.lines.push(tag.line())
       "rect" | "/svg" => {}
       else => panic("an unknown element: {line}")
     }
@@ -125,7 +127,7 @@ data Tag { name: Text, attributes: Map<Text, Text>, words: Text }
 
 const known_attributes = """
   xmlns width height viewBox x y cx cy r x1 y1 x2 y2 d
-  fill fill-opacity fill-rule stroke stroke-width font-family font-size text-anchor
+  fill fill-opacity fill-rule stroke stroke-width stroke-dasharray font-family font-size text-anchor
   """
 
 fn Tag.read(line: Str) -> Tag {
@@ -147,6 +149,8 @@ fn number(word: Str) -> F64 { word.to_float() else panic("not a number: {word}")
 fn Tag.number(self, key: Str) -> F64 { number(@attributes[key]) }
 
 fn Tag.point(self, x: Str, y: Str) -> Point { Point { x: @number(x), y: @number(y) } }
+
+fn Tag.line(self) -> Cut { Cut { from: @point("x1", "y1"), to: @point("x2", "y2") } }
 
 fn Tag.size_at_full_scale(self) -> (F64, F64) {
   ["0", "0", width, height] = @attributes["viewBox"].words().list() else panic("an odd viewBox")

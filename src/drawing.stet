@@ -31,6 +31,7 @@ pub fn svg(found: Review, side: Side, name: Str) -> Text {
   shapes = cells.map(spot => sheet.can(spot)) + plates.map(id => sheet.plate(found, id))
   marks = cells.map(spot => sheet.pole(found, spot))
     + sheet.narrow_gaps(found)
+    + found.overloaded_joins(side).map(((here, there)) => sheet.dashes(here, there))
     + plates.map(id => sheet.plate_label(found, id))
     + found.taps.filter(tap => tap.plate.side == side).map(tap => sheet.tap(tap))
     + found.layout.lugs(side).map(spot => sheet.lug(spot))
@@ -149,6 +150,18 @@ fn Sheet.bar(self, here: Spot, there: Spot) -> Html {
     """
 }
 
+// A dashed line along the side that two spots share.
+fn Sheet.dashes(self, here: Spot, there: Spot) -> Html {
+  (a, b) = (@below(here), @below(there))
+  middle = between(a, b, 0.5)
+  half_side = outline.tile_radius(1.0) / 2.0
+  (dx, dy) = ((a.y - b.y) * half_side, (b.x - a.x) * half_side)
+  """
+    <line x1="{mm(middle.x - dx)}" y1="{mm(middle.y - dy)}" x2="{mm(middle.x + dx)}" y2="{mm(middle.y + dy)}" stroke="{alarm_color}" stroke-width="{mm(0.06 * @pitch)}" stroke-dasharray="{mm(0.065 * @pitch)}"/>
+
+    """
+}
+
 fn between(a: Point, b: Point, part: F64) -> Point {
   Point { x: a.x + (b.x - a.x) * part, y: a.y + (b.y - a.y) * part }
 }
@@ -162,6 +175,8 @@ fn Sheet.heading(self, found: Review, name: Str) -> List<Html> {
 
   result = "{found.verdict()}: {report.cell_count(found)}, {found.pack()}"
   key = "Scale 1:1, pitch {format_length(found.layout.design.pitch)}. ◆ is a measuring tap. A red bar is a gap that fails."
+  var basis = report.current_basis(found)
+  if found.current is not none { basis.add(". A dashed red line is a neck that fails.") }
   x = margin * @pitch
   [
     @text(Point { x, y: 0.5 * @pitch }, "{name}: {view}", 0.22, anchor: "start"),
@@ -173,6 +188,7 @@ fn Sheet.heading(self, found: Review, name: Str) -> List<Html> {
       "start",
     ),
     @text(Point { x, y: 1.15 * @pitch }, key, 0.16, anchor: "start"),
+    @text(Point { x, y: 1.4 * @pitch }, basis, 0.16, anchor: "start"),
   ]
 }
 

@@ -2,7 +2,7 @@ import math { pi }
 import ./cutter { Cut, Picture, Piece }
 import ./design { Design, Millimeters }
 import ./layout { Layout }
-import ./sketch { Doodle, folded_pack, good_pack, sketch }
+import ./sketch { Doodle, bolted_module, example_module, folded_pack, good_pack, sketch }
 import ./spacing_table { SpacingTable }
 
 fn picture(drawn: Layout, side: Side) -> Text { svg(Review.of(Frozen.of(drawn)), side, "a<b") }
@@ -48,6 +48,22 @@ test "a gap that fails is marked on its own face, and both faces say FAIL" {
   (top, bottom) = (picture(drawn, :top), picture(drawn, :bottom))
   expect top.count("<line") == 0 and bottom.count("<line") == 1
   expect top.contains("FAIL") and bottom.contains("FAIL")
+}
+
+test "both faces say what current was judged by, or that it wasn't" {
+  side = each(Side.all)
+  expect picture(example_module(), side).contains(">Current not checked<")
+
+  var drawn = bolted_module(60)
+  expect picture(drawn, side).contains(">Peak current 60 A, plate rating 5 A/mm. A dashed")
+  drawn.flip_cells([Spot { row: 1, column: 1 }])
+  expect picture(drawn, side).contains("5 A/mm. Current not judged<")
+}
+
+test "a neck is marked on its own face, and only if it fails" {
+  (peak, side) = (each<design.PeakCurrent>(57.7, 57.71), each(Side.all))
+  expect Picture.read(picture(bolted_module(peak), side)).dashed_lines.size
+    == if peak > 57.7 and side is :bottom { 1 } else { 0 }
 }
 
 // The rest of this file measures the pictures, since plates may be cut from them.
@@ -230,6 +246,22 @@ fn Measured.check_marks(self, found: Review) {
   }
 }
 
+// Each join of a failing neck has a line from one corner that its spots share to the other.
+fn Measured.check_necks(self, found: Review) {
+  joins = (found.current?.necks else [])
+    .filter(neck => neck.plate.side == @side and neck.width < neck.needed)
+    .flat_map(neck => neck.joins)
+  expect @picture.dashed_lines.size == joins.size
+  for (here, there) in joins {
+    expect @picture.dashed_lines.any(line => {
+      lengths = [line.from.distance_to(line.to)] + [here, there].flat_map(
+        spot => [line.from, line.to].map(end => end.distance_to(@center(spot)))
+      )
+      lengths.all(length => (length - @pitch / F64(3).sqrt()).abs() < rounding)
+    })
+  }
+}
+
 fn measure_both_faces(drawn: Layout) {
   found = Review.of(Frozen.of(drawn))
   for side in Side.all {
@@ -239,11 +271,12 @@ fn measure_both_faces(drawn: Layout) {
     sheet.check_metal(drawn)
     sheet.check_gaps(found)
     sheet.check_marks(found)
+    sheet.check_necks(found)
   }
 }
 
 test "a pack is drawn to scale, with each mark in its place" {
-  var drawn = each(good_pack(), folded_pack())
+  var drawn = each(good_pack(), folded_pack(), bolted_module(300))
   drawn.set_spacing(SpacingTable.parse(each("21.6, 1; 30, 2", "5, 1")))
   drawn.toggle_tap(:bottom, Spot { row: 2, column: 3 })
   drawn.set_lugs(:bottom, [Spot { row: 1, column: 1 }, Spot { row: 2, column: 3 }], true)

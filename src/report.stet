@@ -41,7 +41,7 @@ pub fn current_basis(found: Review) -> Text {
   duty = found.layout.design.duty else return "Current not checked"
   settings =
     "Peak current {format_amperes(duty.peak)}, plate rating {format_amperes(duty.rating)}/mm"
-  if found.current is none { "{settings}. Current isn't judged" } else { settings }
+  if found.current is none { "{settings}. Current not judged" } else { settings }
 }
 
 fn summary(found: Review) -> Text {
@@ -123,7 +123,7 @@ fn lugs(found: Review) -> List<List<Text>> {
 fn necks(found: Review) -> Text {
   if found.layout.design.duty is none { return "Necks: not checked\n" }
   findings = found.current
-    else return "Necks: not judged until there's a single chain whose groups all have the intended size\n"
+    else return "Necks: current isn't judged until there's one chain, with groups of the intended size\n"
 
   with_neck = Set.of(findings.necks.map(neck => neck.plate))
   var rows = findings.necks.map(neck => neck_row(neck))

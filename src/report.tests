@@ -124,8 +124,8 @@ test "the report says when current isn't judged, and gives no neck" {
   var drawn = bolted_module(60)
   if each(true, false) { drawn.flip_cells([at("r1c1")]) } else { drawn.remove_cells([at("r1c1")]) }
   text = write(Review.of(Frozen.of(drawn)), "pack")
-  expect text.contains("Peak current 60 A, plate rating 5 A/mm. Current isn't judged\n")
-  expect text.contains("Necks: not judged until") and not text.contains(" A through ")
+  expect text.contains("Peak current 60 A, plate rating 5 A/mm. Current not judged\n")
+  expect text.contains("Necks: current isn't judged until") and not text.contains(" A through ")
 }
 
 test "any report lists every plate, and each cell between the plates that it joins" (
