@@ -5,7 +5,7 @@ import ./grid { Spot }
 import ./layout { Layout, PlateId }
 import ./mesh { Mesh }
 import ./problem { Problem }
-import ./splits
+import ./splits { Split }
 
 // A plate's split with the most current for its width.
 pub data Neck {
@@ -22,9 +22,77 @@ pub data Neck {
 // The most loaded neck comes first.
 pub data Findings { without_lug: List<PlateId>, with_stray_lug: List<PlateId>, necks: List<Neck> }
 
+spec fn is_end_of(chain: [PlateId], id: PlateId) -> Bool {
+  chain.first() == id or chain.last() == id
+}
+
+// Each terminal has a lug, no other plate has one, and no split of any plate is too narrow.
+pub spec fn is_carried(drawn: Layout, duty: Duty, chain: [PlateId]) -> Bool {
+  every id: PlateId {
+    if drawn.face(id.side).plates.get(id.index) is some(plate) {
+      (plate.lugs.size > 0) == is_end_of(chain, id)
+        and can_carry(drawn, duty, id, is_end_of(chain, id))
+    }
+  }
+}
+
+spec fn can_carry(drawn: Layout, duty: Duty, id: PlateId, is_terminal: Bool) -> Bool {
+  opaque
+  any metal: Mesh {
+    metal.is_of(drawn, id, is_terminal) and is_wide_enough(metal, duty, drawn.design.parallel)
+  }
+}
+
+// No split's current is above what the rating allows for its width. Nothing is rounded here.
+spec fn is_wide_enough(metal: Mesh, duty: Duty, parallel: Int) -> Bool {
+  every inside: List<Bool> {
+    shares = splits.shares_of(metal, inside)
+    if splits.counts(metal, inside) and shares > 0 {
+      100 * duty.peak.units * shares
+        <= parallel * duty.rating.units * splits.width_of(metal.joins, inside)
+    }
+  }
+}
+
+// The neck is a real split of its plate, with its true current and width, and no split is worse.
+pub spec fn Neck.is_true(self, drawn: Layout, duty: Duty, is_terminal: Bool) -> Bool {
+  opaque
+  (peaks, parallel) = (duty.peak.units * @shares, drawn.design.parallel)
+  is_rounded_up(@amperes.units, peaks, parallel)
+    and is_rounded_up(@needed.units, 100 * peaks, parallel * duty.rating.units)
+    and drawn.face(@plate.side).plates.get(@plate.index) is some(plate)
+    and any metal: Mesh {
+      metal.is_of(drawn, @plate, is_terminal)
+        and any split: Split { @is_worst_of(metal, split, plate.spots) }
+    }
+}
+
+spec fn is_rounded_up(shown: Int, amount: Int, divisor: Int) -> Bool {
+  (shown - 1) * divisor < amount <= shown * divisor
+}
+
+spec fn Neck.is_worst_of(self, metal: Mesh, split: Split, spots: [Spot]) -> Bool {
+  split.is_real(metal)
+    and splits.is_limit(metal, split.shares, split.width.units)
+    and (@shares, @width, @joins.size) == (split.shares, split.width, split.joins.size)
+    and every at, join in split.joins {
+      spots.get(join.from) == @joins[at].0 and spots.get(join.to) == @joins[at].1
+    }
+}
+
+pub spec fn Findings.has_true_necks(self, drawn: Layout, chain: [PlateId]) -> Bool {
+  drawn.design.duty is some(duty)
+    and every neck in @necks { neck.is_true(drawn, duty, is_end_of(chain, neck.plate)) }
+}
+
 // Returns none unless the settings are given, and there's a chain whose groups are all of the
 // intended size.
 pub fn judge(drawn: Layout, found: Circuit, chain: [PlateId]) -> Findings? {
+  claim if result is some(findings) { findings.has_true_necks(drawn, chain) }
+  claim if result is some(findings) and findings.are_fine() {
+    drawn.design.duty is some(given) and is_carried(drawn, given, chain)
+  }
+
   duty = try drawn.design.duty
   if found.islands[0].groups.any(group => group.spots.size != drawn.design.parallel) { return none }
 
@@ -34,7 +102,14 @@ pub fn judge(drawn: Layout, found: Circuit, chain: [PlateId]) -> Findings? {
   with_stray_lug = ids.filter(id => not terminals.has(id) and not drawn.plate(id).lugs.is_empty())
 
   var necks = List<Neck>()
-  for id in ids {
+  for done, id in ids {
+    invariant every each in necks { each.is_true(drawn, duty, is_end_of(chain, each.plate)) }
+    invariant every earlier in ids[..done] {
+      without_lug.has(earlier)
+        or (any each in necks { each.is_too_narrow() })
+        or can_carry(drawn, duty, earlier, is_end_of(chain, earlier))
+    }
+
     if without_lug.has(id) { continue }
     if Neck.of(drawn, duty, id, terminals.has(id)) is some(neck) { necks.push(neck) }
   }
@@ -44,6 +119,9 @@ pub fn judge(drawn: Layout, found: Circuit, chain: [PlateId]) -> Findings? {
 }
 
 fn Neck.of(drawn: Layout, duty: Duty, id: PlateId, is_terminal: Bool) -> Neck? {
+  claim if result is some(neck) { neck.plate == id and neck.is_true(drawn, duty, is_terminal) }
+  claim (result is some(neck) and neck.is_too_narrow()) or can_carry(drawn, duty, id, is_terminal)
+
   split = try splits.most_loaded(Mesh.of(drawn, id, is_terminal))
   spots = drawn.plate(id).spots
   (peaks, parallel) = (duty.peak.units * split.shares, drawn.design.parallel)

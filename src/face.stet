@@ -12,11 +12,17 @@ pub data Plate { spots: List<Spot>, setback: Setback, tap: Spot? = none, lugs: L
 pub type Face { pub readonly plates: List<Plate> = [], owners: Owners = Map() }
   // `owners` says just what `plates` does, so no two plates share a spot.
   claim is_index_of(@owners, @plates)
-  // Each plate is one piece of metal, and a tap that's fixed is on it.
+  // Each plate is one piece of metal, and its lugs and a tap that's fixed are on it.
   claim every plate in @plates { is_one_piece(plate.spots) }
   claim every plate in @plates {
     if plate.tap is some(spot) { plate.spots.has(spot) }
   }
+
+  claim every plate in @plates { plate.has_own_lugs() }
+
+spec fn Plate.has_own_lugs(self) -> Bool {
+  every lug in @lugs { @spots.has(lug) }
+}
 
 spec fn is_index_of(owners: Owners, plates: [Plate]) -> Bool {
   (every index, plate in plates {
@@ -42,7 +48,7 @@ pub fn Face.of(drawn: [Plate]) -> Face {
   var plates = List<Plate>(), owners = Map<Spot, Size>()
   for start in paint.keys().sorted() {
     invariant is_index_of(owners, plates) and has_whole_pieces(owners, paint)
-    invariant every plate in plates { is_one_piece(plate.spots) }
+    invariant every plate in plates { is_one_piece(plate.spots) and plate.has_own_lugs() }
     invariant every plate in plates {
       if plate.tap is some(spot) { plate.spots.has(spot) }
     }

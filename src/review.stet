@@ -44,11 +44,18 @@ pub fn Review.of(take drawn: Frozen<Layout>) -> Review {
     result.chain is some(plates) and clearance.is_within_table(plates, drawn.value)
   }
 
+  claim if result.passes and drawn.design.duty is some(duty) {
+    result.chain is some(plates) and current.is_carried(drawn.value, duty, plates)
+  }
+
   claim if result.passes { result.problems.is_empty() }
 
   // Pass or fail, every pair of neighbors is listed, with the voltage between its own plates.
   claim result.clearances.map(each => each.pair) == clearance.neighboring_pairs(drawn.value)
   claim every each in result.clearances { each.has_own_voltage(drawn.value, result.circuit) }
+  claim if result.current is some(findings) {
+    result.chain is some(plates) and findings.has_true_necks(drawn.value, plates)
+  }
 
   found = Circuit.of(drawn.value)
   chain = found.chain()
