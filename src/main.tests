@@ -7,7 +7,7 @@ import server/scenarios {
 import ./drawing
 import ./grid { Spot }
 import ./report
-import ./sketch { good_pack, row_of }
+import ./sketch { bolted_module, example_module, good_pack, row_of }
 
 fn screen(program: HostProcess) -> Text {
   var pane = tui.Pane.new(120, 24, 0)
@@ -265,6 +265,30 @@ test "a face that's above the table fails the export, and its plates don't becom
     expect exported("report.txt").contains("2. Spacing: B1 to B11 is at 72 V, which is above")
     expect exported("report.txt").contains("B10 B11")
       and not exported("report.txt").contains("B1 B11")
+  })
+}
+
+test "with no current set, the module passes and all three files say so" with scenarios {
+  scenarios.run(main, autostart: false, () => {
+    write_file("pack.json", layout_file.encode(example_module()))
+    press(start("pack.json --out out"), each("o", "llgo"), "PASS: exported")
+    expect parts.all(part => exported(part).contains("Current not checked"))
+  })
+}
+
+test "a saved current fails the export, until there are lugs and the fold can carry it"
+    with scenarios {
+  scenarios.run(main, autostart: false, () => {
+    write_file("pack.json", layout_file.encode(example_module()))
+    first = start()
+    press(first, "s\t\t\t\t\t\t60\t5\r", "3/3 Current: B4 carries 60 A")
+    expect finish(first, "qy") == 0 and run_command(export_command).exit_code == 1
+    expect parts.all(part => exported(part).contains("FAIL") and exported(part).contains("60 A"))
+
+    second = start()
+    press(second, "\tjgjjjgs\t\t\t\t\t\t\x1557.7\r", "PASS")
+    expect finish(second, "qy") == 0 and run_command(export_command).exit_code == 0
+    expect read_file("pack.json") == layout_file.encode(bolted_module(57.7))
   })
 }
 

@@ -43,6 +43,31 @@ for side in ("top", "bottom"):
     assert len(picture.findall("{*}circle")) == SERIES * PARALLEL
     assert len(picture.findall("{*}path")) == len(layout[f"{side}_plates"])
 
+# With one lug in its corner, nearly all of a terminal's current has to cross one join.
+terminals = [layout["bottom_plates"][0], layout["top_plates" if SERIES % 2 else "bottom_plates"][-1]]
+layout.update(peak_amperes=10 * PARALLEL, plate_amperes_per_mm=5)
+for plate in terminals:
+    plate["lugs"] = plate["spots"].split()[0]
+exit_code, report = export(layout)
+assert exit_code == 1 and f"B1 carries {10 * PARALLEL - 10} A through 10.4 mm" in report, report[:1000]
+for plate in terminals:
+    plate["lugs"] = plate["spots"]
+exit_code, report = export(layout)
+assert exit_code == 0 and report.count(f" {10 * PARALLEL} A through ") == SERIES - 1, report[:1000]
+
+# The same number of cells in one group makes the largest plates.
+spots = " ".join(f"r{row + 1}c{column + 1}" for row in range(PARALLEL) for column in range(SERIES))
+sheet = {"spots": spots, "setback_mm": 0.5, "lugs": "r20c20"}
+exit_code, report = export({
+    **layout,
+    "series": 1,
+    "parallel": SERIES * PARALLEL,
+    "cells": ["+" * SERIES] * PARALLEL,
+    "top_plates": [sheet],
+    "bottom_plates": [sheet],
+})
+assert exit_code == 1 and report.count(" A through 51.6 mm, which needs ") == 2, report[:1000]
+
 layout["cells"][40] = "-" + layout["cells"][40][1:]
 exit_code, report = export(layout)
 assert exit_code == 1 and "2. Reversed cell: r41c1 " in report, report[:1000]
