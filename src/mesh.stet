@@ -109,8 +109,6 @@ fn positions_in(spots: [Spot]) -> Positions {
 
   var positions = Map<Spot, Size>()
   for at, spot in spots {
-    invariant are_positions_in(positions, spots[..at])
-
     if positions.has(spot) { panic("a plate lists each spot once") }
     positions[spot] = at
   }
@@ -125,8 +123,6 @@ fn joins_of(plate: Plate, pitch: Pitch) -> List<Join> {
   var joins = List<Join>()
   for from in 0..plate.spots.size {
     invariant every join in joins { join.from < from and is_true_join(join, plate, pitch) }
-    invariant has_no_repeat(joins)
-    invariant every earlier in 0..from { has_joins_from(joins, plate.spots, earlier) }
 
     joins.append(joins_from(plate, pitch, positions, from))
   }
@@ -192,14 +188,5 @@ proof fn ends_are_beside(positions: Positions, spots: [Spot], a: Spot, way: Dire
     (position_beside(positions, a, way.turned(-1)), position_beside(positions, a, way.turned(1)))
   prove every at, third in spots {
     (adjoin(a, third) and adjoin(b, third)) == (left == at or right == at)
-  } by {
-    cases way
-  }
-
-  prove left is none or left != right
-  prove every done in 0..=spots.size {
-    spots[..done].count(third => adjoin(a, third) and adjoin(b, third))
-      == (if left is some(l) and l < done { 1 } else { 0 })
-        + (if right is some(r) and r < done { 1 } else { 0 })
   }
 }

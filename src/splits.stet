@@ -83,16 +83,11 @@ fn Split.of(metal: Mesh, take inside: List<Bool>) -> Split? {
 
   var fed = 0
   for at, feed in metal.feeds {
-    invariant fed == range_list(0, at).sum(i => if is_in(inside, i) { metal.feeds[i] } else { 0 })
-
     if inside[at] { fed += feed }
   }
 
   var joins = List<Join>(), width: Millimeters = 0
-  for done, join in metal.joins {
-    invariant joins == metal.joins[..done].filter(each => crosses(each, inside))
-    invariant width.units == width_of(metal.joins[..done], inside)
-
+  for join in metal.joins {
     if inside[join.from] == inside[join.to] { continue }
     joins.push(join)
     width += join.width
@@ -128,6 +123,7 @@ fn shows_limit(metal: Mesh, flows: [Int], shares: Int, width: Int) -> Bool {
 
   var sent = List.filled(metal.feeds.size, 0)
   for done, join in metal.joins {
+    // A join only changes what a set sends out if it crosses the set's border.
     invariant fits_through(sent, metal.joins[..done], shares)
 
     if flows[done].abs() > shares * join.width.units { return false }
@@ -162,14 +158,6 @@ proof fn total_after_adding(amounts: [Int], at: Int, more: Int, inside: [Bool]) 
   require 0 <= at < amounts.size
   claim total_in(added(amounts, at, more), inside)
     == total_in(amounts, inside) + if is_in(inside, at) { more } else { 0 }
-
-  after = added(amounts, at, more)
-  sum_differs_at(
-    range_list(0, amounts.size),
-    at,
-    i => if is_in(inside, i) { amounts[i] } else { 0 },
-    i => if is_in(inside, i) { after[i] } else { 0 },
-  )
 }
 
 proof fn one_more_join(
@@ -188,11 +176,9 @@ proof fn one_more_join(
 
   join = joins[done]
   prove every inside: List<Bool> { fits_at(after, joins[..done + 1], shares, inside) } by {
-    prove fits_at(before, joins[..done], shares, inside)
+    // The amount leaves one spot, and then reaches the other.
     total_after_adding(before, join.from, amount, inside)
     total_after_adding(added(before, join.from, amount), join.to, -amount, inside)
-    prove width_of(joins[..done + 1], inside)
-      == width_of(joins[..done], inside) + if crosses(join, inside) { join.width.units } else { 0 }
   }
 }
 
@@ -209,7 +195,6 @@ proof fn all_is_sent(metal: Mesh, sent: [Int], shares: Int, width: Int) {
       width * shares_of(metal, inside) <= shares * width_of(metal.joins, inside)
     }
   } by {
-    prove fits_at(sent, metal.joins, shares, inside)
     sum_scaled(
       range_list(0, sent.size),
       width,
