@@ -1,5 +1,8 @@
 # Notes
 
+## Open question
+- Should an export without `--cut` remove the last export's cutting files? The ticket only says that it writes none. For now it removes them, since they carry no verdict, and old outlines beside a new PASS could be cut by mistake. The cost is that a file of your own called NAME-top-cut.svg or NAME-bottom-cut.svg, in the export folder, goes too.
+
 ## Rules that must always hold
 1. A drawing with a short, a reversed cell or an unconnected cell never passes.
 2. A drawing only passes if it makes one chain, in which every parallel group has exactly the intended number of cells.
@@ -11,6 +14,8 @@
 8. A table that I give under one of the export's names is never replaced.
 9. With a peak current set, no drawing passes if a terminal lacks a lug, or any split of any plate is narrower than it needs.
 10. A reported neck is a real split, with its true current and width.
+11. Every plate is in its face's cutting file exactly once, whole and at its true size.
+12. A cutting file draws nothing but the plates' edges.
 
 ## Other rules
 - Rows and columns run from 1 to 999, and even rows sit half a pitch to the right. Lengths, voltages, currents and ratings have two decimal places, and a number with more is refused.
@@ -34,10 +39,12 @@
 - Problems of current are listed as terminals with no lug, then plates with a stray lug, each in the order of their names, and then necks, most loaded first. For a terminal with no lug, `n` goes to its first spot.
 - A needed width is worked out from the exact current, and not from the rounded one that's shown.
 - The screen shows the bottom face as if seen through from above. Its export is seen from below, and so is mirrored.
-- A failing drawing can be exported, and every file says FAIL. An export replaces the last one of that name.
-- Exports to one folder take turns, and one gives up after waiting for a minute. Once it has its turn, it removes every old file of its name that it can, and only writes if all three are gone.
+- A failing drawing can be exported, and both pictures and the report say FAIL. With `--cut` it gets cutting files too, which have no verdict.
+- An export replaces the last one of that name, including its cutting files, even if it writes none itself.
+- With `--cut`, the message after an export ends in `, with cutting files`. A face with no plates gets an empty sheet.
+- Exports to one folder take turns, and one gives up after waiting for a minute. Once it has its turn, it removes every old file of its name that it can, and only writes if all five are gone.
 - An export that can't start leaves the last one alone. Only its exit code and message say that those files are old.
-- If the `--spacing` file has one of the three names that this layout's export writes, in any folder, the program says to rename it, exits with 2 and touches no file, with or without `--export`. The name is compared exactly as it's given, so a link of another name isn't caught.
+- If the `--spacing` file has one of the five names that this layout's export can write, in any folder, the program says to rename it, exits with 2 and touches no file, with or without `--export` or `--cut`. The name is compared exactly as it's given, so a link of another name isn't caught.
 - Links out of the current folder are refused, and the program gets no wider access. A layout, table or export folder that's elsewhere has to be named by its real path.
 - There's no autosave, so unsaved changes are lost in a power cut, at `kill -9`, or at a signal while the terminal is frozen and stays open.
 - After a save fails, the drawing counts as unsaved until one succeeds, even if the edits are undone.
