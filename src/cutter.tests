@@ -123,6 +123,48 @@ pub fn Picture.read(source: Str) -> Picture {
   picture
 }
 
+// Each outline is one closed line, around a plate or a hole.
+pub data CuttingFile { width: F64, height: F64, outlines: List<List<Cut>> }
+
+// The file may hold nothing but closed black lines, 0.1 mm wide and with no fill.
+pub fn CuttingFile.read(source: Str) -> CuttingFile {
+  lines = source.lines()
+  root = Tag.read(lines[0])
+  expect root.name == "svg" and root.words == "" and lines.last() == "</svg>"
+  expect root.attributes.keys() == ["xmlns", "width", "height", "viewBox"]
+  expect root.attributes["xmlns"] == "http://www.w3.org/2000/svg"
+
+  paths = lines[1..lines.size - 1].map(line => Tag.read(line))
+  for path in paths {
+    expect path.name == "path" and path.words == "" and path.attributes.size == 4
+    expect ["fill", "stroke", "stroke-width"].map(key => path.attributes[key])
+      == ["none", "black", "0.1"]
+  }
+
+  (width, height) = root.size_at_full_scale()
+  CuttingFile { width, height, outlines: paths.flat_map(path => path.outlines()) }
+}
+
+// `left` and `right` are from the sheet's left edge.
+pub data Bounds { left: F64, right: F64, width: F64, height: F64 }
+
+// This goes by the ends of the cuts, so it's only right if no arc bulges past them all.
+pub fn Bounds.of(cuts: [Cut]) -> Bounds {
+  (xs, ys) = (cuts.map(cut => cut.from.x), cuts.map(cut => cut.from.y))
+  ((left, right), (top, bottom)) = (range_of(xs), range_of(ys))
+  Bounds { left, right, width: right - left, height: bottom - top }
+}
+
+fn range_of(values: [F64]) -> (F64, F64) {
+  (some(least), some(most)) = (values.min(), values.max()) else panic("an outline is empty")
+  (least, most)
+}
+
+// A file has three decimal places, so a length between two of its points can be this far off.
+pub const rounding = 0.002
+
+pub fn is_about(measured: F64, wanted: F64) -> Bool { (measured - wanted).abs() < rounding }
+
 data Tag { name: Text, attributes: Map<Text, Text>, words: Text }
 
 const known_attributes = """
@@ -160,8 +202,12 @@ fn Tag.size_at_full_scale(self) -> (F64, F64) {
 
 fn Tag.piece(self) -> Piece {
   expect @attributes["fill-rule"] == "evenodd"
+  Piece { cuts: @outlines().flat_map(cuts => cuts) }
+}
+
+fn Tag.outlines(self) -> List<List<Cut>> {
   rims = @attributes["d"].strip_suffix("Z") else panic("a path isn't closed")
-  Piece { cuts: rims.split('Z').list().flat_map(rim => cuts_around(rim)) }
+  rims.split('Z').map(rim => cuts_around(rim))
 }
 
 fn cuts_around(rim: Str) -> List<Cut> {

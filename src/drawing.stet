@@ -1,9 +1,10 @@
-// One face as an SVG picture at full scale. Each face is drawn as someone who works on it sees it,
-// so the bottom is mirrored from left to right.
+// One face as an SVG picture or cutting file, at full scale. Each face is drawn as someone who
+// works on it sees it, so the bottom is mirrored from left to right.
 import markup
 import ./design { format_length, format_volts }
+import ./face { Plate }
 import ./grid { Spot }
-import ./layout { PlateId, Side }
+import ./layout { Layout, PlateId, Side }
 import ./outline { Corner, Point }
 import ./report
 import ./review { Review }
@@ -18,14 +19,23 @@ const cell_radius = 0.45
 const alarm_color = "#c62828"
 
 // `width` and `height` are the module's, in millimeters.
-data Sheet { side: Side, pitch: F64, width: F64, height: F64 }
+data Sheet { side: Side, extent: Spot, pitch: F64, width: F64, height: F64 }
+
+fn Sheet.of(drawn: Layout, side: Side) -> Sheet {
+  extent = drawn.extent()
+  pitch = F64(drawn.design.pitch)
+  bottom = outline.center(extent, pitch).y + outline.tile_radius(pitch)
+  Sheet { side, extent, pitch, width: (F64(extent.column) + 0.5) * pitch, height: bottom }
+}
+
+// The whole sheet's width and height, with its margins and heading.
+fn Sheet.size(self) -> (Text, Text) {
+  width = max(@width, least_width * @pitch) + 2.0 * margin * @pitch
+  (mm(width), mm(@height + (heading_height + margin) * @pitch))
+}
 
 pub fn svg(found: Review, side: Side, name: Str) -> Text {
-  extent = found.layout.extent()
-  pitch = F64(found.layout.design.pitch)
-  bottom = outline.center(extent, pitch).y + outline.tile_radius(pitch)
-  sheet = Sheet { side, pitch, width: (F64(extent.column) + 0.5) * pitch, height: bottom }
-
+  sheet = Sheet.of(found.layout, side)
   plates = found.layout.plate_ids().filter(id => id.side == side)
   cells = found.layout.cells.keys().sorted()
   shapes = cells.map(spot => sheet.can(spot)) + plates.map(id => sheet.plate(found, id))
@@ -35,10 +45,9 @@ pub fn svg(found: Review, side: Side, name: Str) -> Text {
     + plates.map(id => sheet.plate_label(found, id))
     + found.taps.filter(tap => tap.plate.side == side).map(tap => sheet.tap(tap))
     + found.layout.lugs(side).map(spot => sheet.lug(spot))
-  words = sheet.heading(found, name) + sheet.rulers(extent)
+  words = sheet.heading(found, name) + sheet.rulers()
 
-  width = mm(max(sheet.width, least_width * pitch) + 2.0 * margin * pitch)
-  height = mm(sheet.height + (heading_height + margin) * pitch)
+  (width, height) = sheet.size()
   picture: Html = """
     <svg xmlns="http://www.w3.org/2000/svg" width="{width}mm" height="{height}mm" viewBox="0 0 {width} {height}" font-family="sans-serif">
     <rect width="{width}" height="{height}" fill="white"/>
@@ -46,6 +55,19 @@ pub fn svg(found: Review, side: Side, name: Str) -> Text {
 
     """
   picture.xml()
+}
+
+// Just the plates' edges, where the picture has them, since a cutter follows all that's drawn.
+pub fn cutting_svg(drawn: Layout, side: Side) -> Text {
+  sheet = Sheet.of(drawn, side)
+  edges = drawn.face(side).plates.map(plate => sheet.edges(plate))
+  (width, height) = sheet.size()
+  file: Html = """
+    <svg xmlns="http://www.w3.org/2000/svg" width="{width}mm" height="{height}mm" viewBox="0 0 {width} {height}">
+    {edges}</svg>
+
+    """
+  file.xml()
 }
 
 fn mm(length: F64) -> Text { length.to_fixed(3) }
@@ -93,8 +115,7 @@ fn Sheet.pole(self, found: Review, spot: Spot) -> Html {
 const plate_colors: [Str; 6] = ["#7fb2f0", "#7fd4e0", "#8fdcae", "#cfe484", "#f6d46e", "#f8a968"]
 
 fn Sheet.plate(self, found: Review, id: PlateId) -> Html {
-  plate = found.layout.plate(id)
-  path = outline.rims(plate, @pitch).map(rim => @rim_path(rim, F64(plate.setback))).join(" ")
+  path = @plate_path(found.layout.plate(id))
   color: Str = if found.shade(id, plate_colors.size) is some(shade) {
     plate_colors[shade]
   } else {
@@ -105,6 +126,17 @@ fn Sheet.plate(self, found: Review, id: PlateId) -> Html {
     <path d="{path}" fill="{color}" fill-opacity="0.7" fill-rule="evenodd" stroke="black" stroke-width="0.1"/>
 
     """
+}
+
+fn Sheet.edges(self, plate: Plate) -> Html {
+  """
+    <path d="{@plate_path(plate)}" fill="none" stroke="black" stroke-width="0.1"/>
+
+    """
+}
+
+fn Sheet.plate_path(self, plate: Plate) -> Text {
+  outline.rims(plate, @pitch).map(rim => @rim_path(rim, F64(plate.setback))).join(" ")
 }
 
 fn Sheet.rim_path(self, rim: [Corner], setback: F64) -> Text {
@@ -192,13 +224,13 @@ fn Sheet.heading(self, found: Review, name: Str) -> List<Html> {
   ]
 }
 
-fn Sheet.rulers(self, extent: Spot) -> List<Html> {
+fn Sheet.rulers(self) -> List<Html> {
   var labels = List<Html>()
-  for column in 1..=extent.column {
+  for column in 1..=@extent.column {
     labels.push(@text(@below(Spot { row: 1, column }, -0.7), "c{column}", 0.16, "#555555"))
   }
 
-  for row in 1..=extent.row {
+  for row in 1..=@extent.row {
     at = Point { ..@below(Spot { row, column: 1 }, 0.05), x: margin * @pitch / 2.0 }
     labels.push(@text(at, "r{row}", 0.16, "#555555"))
   }

@@ -1,7 +1,6 @@
 import math { pi }
-import ./cutter { Cut, Picture, Piece }
+import ./cutter { Bounds, Cut, CuttingFile, Picture, Piece, is_about, rounding }
 import ./design { Design, Millimeters }
-import ./layout { Layout }
 import ./sketch { Doodle, bolted_module, example_module, folded_pack, good_pack, sketch }
 import ./spacing_table { SpacingTable }
 
@@ -66,10 +65,7 @@ test "a neck is marked on its own face, and only if it fails" {
     == if peak > 57.7 and side is :bottom { 1 } else { 0 }
 }
 
-// The rest of this file measures the pictures, since plates may be cut from them.
-
-// A picture has three decimal places, so a length between two of its points can be this far off.
-const rounding = 0.002
+// The rest of this file measures the pictures and cutting files, since plates are cut from them.
 
 // A picture, with where the grid lies on it. `origin` is worked out from the cells that it shows.
 data Measured { picture: Picture, side: Side, pitch: F64, origin: cutter.Point }
@@ -191,6 +187,18 @@ fn Measured.check_metal(self, drawn: Layout) {
   }
 }
 
+// The cutting file has the picture's sheet, and just the cuts that `check_metal` measured.
+fn Measured.check_cutting_file(self, drawn: Layout) {
+  file = CuttingFile.read(cutting_svg(drawn, @side))
+  expect file.width == @picture.width and file.height == @picture.height
+  cuts = file.outlines.flat_map(each => each)
+  expect cuts == @picture.pieces.flat_map(piece => piece.cuts)
+
+  // No edge is cut twice: there's one straight cut for each side of a plate's border.
+  sides = drawn.face(@side).plates.sum(plate => @border(plate.spots).cuts.size)
+  expect cuts.count(cut => cut.arc is none) == sides
+}
+
 // The gap that the report's table of neighbors gives for two plates.
 fn reported_gap(written: Str, first: PlateId, second: PlateId) -> F64? {
   row = try written.lines().first_where(line => line.starts_with("{first} {second} "))
@@ -269,6 +277,7 @@ fn measure_both_faces(drawn: Layout) {
     sheet.check_cells(drawn)
     sheet.check_rulers(drawn)
     sheet.check_metal(drawn)
+    sheet.check_cutting_file(drawn)
     sheet.check_gaps(found)
     sheet.check_marks(found)
     sheet.check_necks(found)
@@ -311,4 +320,17 @@ test "any drawing is drawn to scale, and no gap is narrower than its report says
   // It takes a cell to find the grid on the sheet.
   if drawn.cells.is_empty() { drawn.place_cells([Spot { row: 1, column: 1 }], :upright) }
   measure_both_faces(drawn)
+}
+
+test "the example's plates are cut where the pictures have them, with the bottom mirrored" {
+  t1 = Bounds.of(CuttingFile.read(cutting_svg(example_module(), :top)).outlines[0])
+  expect is_about(t1.left, 18.1) and is_about(t1.right, 72.1) and is_about(t1.height, 62.354)
+
+  b1 = Bounds.of(CuttingFile.read(cutting_svg(example_module(), :bottom)).outlines[0])
+  expect is_about(b1.left, 128.6) and is_about(b1.right, 159.6) and is_about(b1.height, 61.199)
+}
+
+test "a face with no plates has nothing to cut" {
+  drawn = each(Layout.new(), sketch("+-", "", "aa"))
+  expect CuttingFile.read(cutting_svg(drawn, :top)).outlines == []
 }
