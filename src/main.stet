@@ -21,6 +21,8 @@ data Options {
   spacing: cli.File?,  // use the spacing table in this file, in place of the layout's own
   out: cli.File?,      // where exports go, if not in the current folder
   export: Bool,        // export without opening the editor, and exit with 1 if the layout fails
+  // also export the bare outlines, for a laser cutter, as NAME-top-cut.svg and NAME-bottom-cut.svg
+  cut: Bool,
 }
 
 Options is cli.Cli {
@@ -93,8 +95,8 @@ fn rescue(session: Session) {
 }
 
 fn run(options: Options) -> u8 {
-  files =
-    Workspace.open(options.file.path(), if options.out is some(out) { out.path() } else { "." })
+  folder: Path = if options.out is some(out) { out.path() } else { "." }
+  files = Workspace.open(options.file.path(), folder, options.cut)
   existing = files.saved_layout()
   if options.export and existing is none {
     fail Failure { message: "there's no such layout to export" }

@@ -4,10 +4,12 @@ import extra/tui
 import server/scenarios {
   HostProcess, becomes_true, read_file, run_command, start_command, write_file,
 }
+import ./cutter { Bounds, CuttingFile, is_about }
+import ./design { Design }
 import ./drawing
 import ./grid { Spot }
 import ./report
-import ./sketch { bolted_module, example_module, good_pack, row_of }
+import ./sketch { at, bolted_module, example_module, good_pack, rated, row_of, sketch }
 
 fn screen(program: HostProcess) -> Text {
   var pane = tui.Pane.new(120, 24, 0)
@@ -222,6 +224,7 @@ test "it says so if there's no terminal" with scenarios {
 }
 
 const parts: List<Text> = ["top.svg", "bottom.svg", "report.txt"]
+const parts_with_cut: List<Text> = parts + ["top-cut.svg", "bottom-cut.svg"]
 
 fn exported(part: Str) -> Text { read_file("out/pack-{part}") else "" }
 
@@ -459,26 +462,116 @@ fn files_on_disk() -> Map<Text, List<u8>> {
   scenarios.main_host().edit_disk((edit disk) => disk.files)
 }
 
+fn names_in(folder: Str) -> List<Text> {
+  files_on_disk().keys().filter_map(path => Text(try path.strip_prefix("{folder}/"))).sorted()
+}
+
 // The names come from a real export, so this also covers any file that's added to it.
 test "whatever an export writes, a table of that name is refused with no file touched"
     with scenarios {
   scenarios.run(main, autostart: false, () => {
     file = each("pack.json", "in/été 2.json.json", "pack")
     write_file(file, layout_file.encode(row_of(2)))
-    expect run_command("'{file}' --export --out trial").exit_code == 0
-    names = files_on_disk().keys().filter_map(path => Text(try path.strip_prefix("trial/")))
-    expect names.size >= parts.size
+    expect run_command("'{file}' --export --cut --out trial").exit_code == 0
+    names = names_in("trial")
+    expect names.size >= parts_with_cut.size
 
     (folder, out) = each(("", ""), ("out/", "--out ./out/"), ("tables/", "--out out"))
+    cut = each("", "--cut")
     for name in names {
       write_file("{folder}{name}", "60, 1")
       before = files_on_disk()
-      command = "'{file}' --spacing '{folder}{name}' {out}"
+      command = "'{file}' --spacing '{folder}{name}' {out} {cut}"
       expect run_command("{command} --export").exit_code == 2
 
       editor = start_command(command, has_terminal: true)
       editor.type_text("oqy")
       expect editor.wait_for_exit(10s) == 2 and files_on_disk() == before
     }
+  })
+}
+
+fn cutting_file(name: Str, side: Str) -> CuttingFile {
+  CuttingFile.read(read_file("out/{name}-{side}-cut.svg") else panic("there's no cutting file"))
+}
+
+test "--cut adds a cutting file for each face, and leaves the other three as they are"
+    with scenarios {
+  scenarios.run(main, autostart: false, () => {
+    write_file("module.json", layout_file.encode(example_module()))
+    cut = run_command("module.json --export --cut --out out")
+    expect cut.exit_code == 0 and names_in("out").size == 5
+    expect cut.stdout == "PASS: exported both faces and out/module-report.txt, with cutting files\n"
+    for (side, count) in [("top", 6), ("bottom", 7)] {
+      file = cutting_file("module", side)
+      expect file.outlines.size == count and file.width == 233.2 and file.height == 180.066
+    }
+
+    plain = run_command("module.json --export --out plain")
+    expect plain.exit_code == 0
+    expect plain.stdout == "PASS: exported both faces and plain/module-report.txt\n"
+    expect names_in("plain") == ["module-bottom.svg", "module-report.txt", "module-top.svg"]
+    expect names_in("plain").all(name => read_file("plain/{name}") == read_file("out/{name}"))
+  })
+}
+
+test "with --cut, o cuts the drawing that's on the screen, and the option isn't saved"
+    with scenarios {
+  scenarios.run(main, autostart: false, () => {
+    write_file("module.json", layout_file.encode(example_module()))
+    program = start("module.json --cut --out out")
+    for (typed, setback, width) in [("\t", "1 mm", 31.0), ("+", "1.25 mm", 30.5)] {
+      press(program, typed, "B1: 0 V, setback {setback}")
+      press(program, "o", "cutting files")
+      expect names_in("out").size == 5
+      expect is_about(Bounds.of(cutting_file("module", "bottom").outlines[0]).width, width)
+    }
+
+    expect finish(program, "qy") == 0
+    press(start("module.json --out later"), "o", "PASS: exported")
+    expect names_in("later").size == 3
+  })
+}
+
+test "a ring is cut with its hole, and lugs and taps leave no mark" with scenarios {
+  scenarios.run(main, autostart: false, () => {
+    var drawn = sketch("/+.-", ".aa/a.a/.aa", "/a.b")
+    drawn.set_design(Design { series: 2, parallel: 1 })
+    drawn.set_spacing(example_module().spacing)
+    drawn.set_lugs(:bottom, [at("r2c1"), at("r2c3")], true)
+    write_file("pack.json", layout_file.encode(rated(drawn, 100)))
+    expect run_command("{export_command} --cut").exit_code == 0
+
+    widths = cutting_file("pack", "top").outlines.map(cuts => Bounds.of(cuts).width).sorted()
+    expect widths is [hole, rim] and is_about(hole, 23.0) and is_about(rim, 65.0)
+
+    hexagons = cutting_file("pack", "bottom").outlines
+    expect hexagons.map(cuts => cuts.size) == [6, 6]
+    for bounds in hexagons.map(cuts => Bounds.of(cuts)) {
+      expect is_about(bounds.width, 21.0) and is_about(bounds.height, 24.249)
+    }
+  })
+}
+
+test "a failing drawing's cutting files don't stay beside a later PASS" with scenarios {
+  scenarios.run(main, autostart: false, () => {
+    write_file("pack.json", layout_file.encode(bolted_module(60)))
+    failed = run_command("{export_command} --cut")
+    expect failed.exit_code == 1 and names_in("out").size == 5
+    expect failed.stdout
+      == "FAIL: exported both faces and out/pack-report.txt, with cutting files\n"
+
+    write_file("pack.json", layout_file.encode(good_pack()))
+    write_file("out/other-top-cut.svg", "another layout's")
+    expect run_command(export_command).exit_code == 0
+    expect names_in("out")
+      == ["other-top-cut.svg", "pack-bottom.svg", "pack-report.txt", "pack-top.svg"]
+  })
+}
+
+test "--help explains --cut" with scenarios {
+  scenarios.run(main, autostart: false, () => {
+    help = run_command("--help").stdout
+    expect ["--cut", "outlines", "NAME-top-cut.svg"].all(words => help.contains(words))
   })
 }

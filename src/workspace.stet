@@ -19,6 +19,7 @@ pub type Workspace {
   // Other files go in this folder, with names that begin with `name`.
   folder: Path,
   pub readonly name: Text,
+  wants_cutting_files: Bool,
   // What `file` held when it was last read or saved.
   on_disk: List<u8>?,
   // What we've tried to save since. A save that failed may still have replaced the file.
@@ -26,7 +27,8 @@ pub type Workspace {
 }
 
 // It's fine for the file not to exist yet.
-pub fn Workspace.open(file: Path, folder: Path) -> Workspace fails Failure {
+pub fn Workspace.open(file: Path, folder: Path, wants_cutting_files: Bool) -> Workspace
+    fails Failure {
   on_disk: List<u8>? = io.read(file) catch e {
     if e.reason is not :missing { fail Failure { message: "can't read the layout: {e}" } }
     none
@@ -34,7 +36,8 @@ pub fn Workspace.open(file: Path, folder: Path) -> Workspace fails Failure {
 
   path = file.display()
   (first, last) = path.cut_last('/')
-  Workspace { file, folder, name: (last else first).trim_suffix(".json"), on_disk }
+  name = (last else first).trim_suffix(".json")
+  Workspace { file, folder, name, wants_cutting_files, on_disk }
 }
 
 pub fn Workspace.saved_layout(self) -> Layout? fails Failure {
@@ -119,35 +122,51 @@ fn Workspace.copy_path(self, folder: Path, number: Int) -> Path {
 // How long an export waits for another to finish. The largest grid takes about a quarter of this.
 const time_to_get_turn = 1m
 
-// Writes both faces and the report, and returns a line that says so. The last export is removed
-// first and the report is written last, so a failure never leaves an old PASS among new files.
+// Writes both faces, any cutting files and the report, and returns a line that says so. The last
+// export is removed first and the report is written last, so a failure never leaves an old PASS
+// among new files. Old cutting files always go, or they'd be taken for this drawing's.
 pub fn Workspace.export(self, found: Review) -> Text fails Failure {
-  // Nothing is written until all three old files are gone.
+  // Nothing is written until all five old files are gone.
   claim before io.save(_, _, _) {
     was_removed(@part("top.svg"))
       and was_removed(@part("bottom.svg"))
+      and was_removed(@part("top-cut.svg"))
+      and was_removed(@part("bottom-cut.svg"))
       and was_removed(@part("report.txt"))
   }
 
   claim never uses files except [io.make_folders, io.lock, io.remove, io.save]
 
-  [top, bottom, connections] = @parts()
+  [top, bottom, top_cut, bottom_cut, connections] = @parts()
   {
     io.make_folders(@folder)
     _turn = io.lock("{@folder}/", time_to_get_turn)
-    remove_all([connections, top, bottom])
+    remove_all([connections, top_cut, bottom_cut, top, bottom])
     io.save(top, drawing.svg(found, :top, @name))
     io.save(bottom, drawing.svg(found, :bottom, @name))
+    if @wants_cutting_files {
+      io.save(top_cut, drawing.cutting_svg(found.layout.value, :top))
+      io.save(bottom_cut, drawing.cutting_svg(found.layout.value, :bottom))
+    }
+
     io.save(connections, report.write(found, @name))
   } catch e {
     fail Failure { message: "Not exported: {e}" }
   }
 
-  "{found.verdict()}: exported both faces and {connections.display()}"
+  extra = if @wants_cutting_files { ", with cutting files" } else { "" }
+  "{found.verdict()}: exported both faces and {connections.display()}{extra}"
 }
 
-fn Workspace.parts(self) -> [Path; 3] {
-  [@part("top.svg"), @part("bottom.svg"), @part("report.txt")]
+// Every file that an export can write.
+fn Workspace.parts(self) -> [Path; 5] {
+  [
+    @part("top.svg"),
+    @part("bottom.svg"),
+    @part("top-cut.svg"),
+    @part("bottom-cut.svg"),
+    @part("report.txt"),
+  ]
 }
 
 fn Workspace.part(self, ending: Str) -> Path { "{@folder}/{@name}-{ending}" }
