@@ -569,6 +569,62 @@ test "a failing drawing's cutting files don't stay beside a later PASS" with sce
   })
 }
 
+test "a cutting file that can't be removed stops the export, and leaves no old part"
+    with scenarios {
+  scenarios.run(main, autostart: false, () => {
+    write_file("pack.json", layout_file.encode(good_pack()))
+    blocked = each("top-cut.svg", "bottom-cut.svg")
+    write_file("out/pack-{blocked}/in-the-way", "")
+    for part in parts_with_cut {
+      if part != blocked { write_file("out/pack-{part}", "old") }
+    }
+
+    refused = run_command("{export_command} {each("", "--cut")}")
+    expect refused.exit_code == 2 and refused.stderr.contains("pack-{blocked}")
+    expect names_in("out") == ["pack-{blocked}/in-the-way"]
+  })
+}
+
+fn parts_in(folder: Str) -> List<Text> {
+  parts_with_cut.filter_map(part => read_file("{folder}/pack-{part}"))
+}
+
+test "an export that's cut off never leaves an old cutting file among new parts" with scenarios {
+  scenarios.run(main, autostart: false, () => {
+    write_file("pack.json", layout_file.encode(row_of(2)))
+    expect run_command("{export_command} --cut").exit_code == 0
+    write_file("pack.json", layout_file.encode(row_of(3)))
+    cut = each("", "--cut")
+    expect run_command("pack.json --export --out trial {cut}").exit_code == 0
+    (earlier, wanted) = (parts_in("out"), parts_in("trial"))
+
+    exit_code = simulate(() => run_command("{export_command} {cut}").exit_code)
+    left = parts_in("out")
+    expect left.all(text => wanted.has(text)) or left.all(text => earlier.has(text))
+    if exit_code == 0 or wanted.has(exported("report.txt")) { expect left == wanted }
+  })
+}
+
+test "two exports at once leave cutting files just if the last one wrote them" with scenarios {
+  scenarios.run(main, autostart: false, () => {
+    write_file("a/pack.json", layout_file.encode(row_of(2)))
+    write_file("b/pack.json", layout_file.encode(row_of(3)))
+    commands: List<Text> = [
+      "a/pack.json --export --cut",
+      "b/pack.json --export {each("", "--cut")}",
+    ]
+    for index, command in commands {
+      expect run_command("{command} --out alone{index}").exit_code == 0
+    }
+
+    exit_codes = simulate(only: [], () => {
+      tasks.map(commands, command => run_command("{command} --out out").exit_code)
+    })
+
+    expect exit_codes == [0, 0] and [parts_in("alone0"), parts_in("alone1")].has(parts_in("out"))
+  })
+}
+
 test "--help explains --cut" with scenarios {
   scenarios.run(main, autostart: false, () => {
     help = run_command("--help").stdout

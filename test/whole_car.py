@@ -17,10 +17,10 @@ def plates(first_column):
         yield {"spots": " ".join(spots), "setback_mm": 0.5}
 
 
-def export(layout):
+def export(layout, *options):
     with open("car.json", "w") as file:
         json.dump(layout, file)
-    exit_code = subprocess.run([os.environ["PROGRAM"], "car.json", "--export"]).returncode
+    exit_code = subprocess.run([os.environ["PROGRAM"], "car.json", "--export", *options]).returncode
     with open("car-report.txt") as file:
         return exit_code, file.read()
 
@@ -42,6 +42,11 @@ for side in ("top", "bottom"):
     picture = ElementTree.parse(f"car-{side}.svg")
     assert len(picture.findall("{*}circle")) == SERIES * PARALLEL
     assert len(picture.findall("{*}path")) == len(layout[f"{side}_plates"])
+
+assert export(layout, "--cut") == (0, report)
+for side in ("top", "bottom"):
+    outlines = [path.get("d") for path in ElementTree.parse(f"car-{side}.svg").findall("{*}path")]
+    assert [drawn.get("d") for drawn in ElementTree.parse(f"car-{side}-cut.svg").getroot()] == outlines
 
 # With one lug in its corner, nearly all of a terminal's current has to cross one join.
 terminals = [layout["bottom_plates"][0], layout["top_plates" if SERIES % 2 else "bottom_plates"][-1]]
