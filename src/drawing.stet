@@ -59,6 +59,10 @@ pub fn svg(found: Review, side: Side, name: Str) -> Text {
 
 // Just the plates' edges, where the picture has them, since a cutter follows all that's drawn.
 pub fn cutting_svg(drawn: Layout, side: Side) -> Text {
+  // Each of the face's plates is drawn once.
+  claim Sheet.edges.calls.size == drawn.face(side).plates.size
+  claim every plate in drawn.face(side).plates { Sheet.edges(_, plate) called }
+
   sheet = Sheet.of(drawn, side)
   edges = drawn.face(side).plates.map(plate => sheet.edges(plate))
   (width, height) = sheet.size()

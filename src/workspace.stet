@@ -2,7 +2,7 @@
 import io
 import settings
 import ./drawing
-import ./layout { Layout }
+import ./layout { Layout, Side }
 import ./layout_file
 import ./report
 import ./review { Review }
@@ -135,6 +135,13 @@ pub fn Workspace.export(self, found: Review) -> Text fails Failure {
       and was_removed(@part("report.txt"))
   }
 
+  // Each face's cutting file is saved under its own name, and none is drawn unless it's wanted.
+  claim if succeeds and @wants_cutting_files {
+    has_cutting_file(@part("top-cut.svg"), found.layout.value, :top)
+      and has_cutting_file(@part("bottom-cut.svg"), found.layout.value, :bottom)
+  }
+
+  claim if not @wants_cutting_files { drawing.cutting_svg never called }
   claim never uses files except [io.make_folders, io.lock, io.remove, io.save]
 
   [top, bottom, top_cut, bottom_cut, connections] = @parts()
@@ -172,6 +179,10 @@ fn Workspace.parts(self) -> [Path; 5] {
 fn Workspace.part(self, ending: Str) -> Path { "{@folder}/{@name}-{ending}" }
 
 spec fn was_removed(path: Path) -> Bool { io.remove(path, _) returned _ }
+
+spec fn has_cutting_file(path: Path, drawn: Layout, side: Side) -> Bool {
+  io.save(path, drawing.cutting_svg(drawn, side), _) returned _
+}
 
 // This goes on past a file that can't be removed, since the others may say PASS.
 fn remove_all(paths: [Path]) {
