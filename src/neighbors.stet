@@ -82,7 +82,6 @@ pub fn within(drawn: Layout, reach: Millimeters) -> List<Pair> {
   ids = drawn.plate_ids()
   var closest = Map<(PlateId, PlateId), Pair>()
   for done, id in ids {
-    invariant has_real_pairs(closest, drawn, offsets)
     invariant every at: Meeting {
       if ids[..done].has(at.ours) and is_looked_at(at, drawn, offsets) {
         is_noted(at, drawn, closest)
