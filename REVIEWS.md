@@ -38,3 +38,57 @@ You've already settled these three, which behave as README.md says:
 
 ### What's called proved
 The cutting files' claims count the plates and sides that are visited, and say nothing of what's returned. In a scratch copy that dropped every hole and then wrote an empty sheet, the claims of `rims`, `cutting_svg` and `Workspace.export` were all still proved. Nor does a claim tie `--cut` to the export, or the verdict to the word PASS and the exit code. The program gets all of these right, and tests cover them.
+
+## 2027-01-08, a second review, at e4aa06e
+I looked where the first review didn't, and found a way to lose an unsaved drawing, and one small bug on the screen. I found no wrong voltage, group or cell count, and no panic.
+
+### Bug 1: editors that are stopped together can lose an unsaved drawing
+**Input.** Copy the example to v0/module.json, v1/module.json and so on. From their parent folder, open each in a terminal of its own, and remove a different cell in each with `x`. Then close all the terminals at once, as a logout does. I did that with a script that closes each pty in turn, with no pause.
+
+**Right answer.** A module-unsaved-N.json for each editor, in the export folder or in ~/layout_board-unsaved. README.md promises that after a closed terminal, and rule 6 of NOTES.md is "I don't lose my drawing".
+
+**What it did.** In some runs a drawing was in neither folder, and with its terminal gone, nothing said so.
+
+| Editors | Runs that lost a drawing |
+|-|-|
+| 3 | 2 of 50 |
+| 4 | 5 of 50 |
+| 6 | 21 of 50 |
+| 2, whose export folder can't be written (`--out blocked`, where that's a plain file) | 50 of 50 |
+| 1, with that same `--out` | 0 of 50 |
+| 6, whose layouts have different names | 0 of 50 |
+
+SIGTERM does it too. There the terminal is still open, so the layout is printed, followed by `Not saved: "./module-unsaved-1.json": it already exists, and "…/layout_board-unsaved/module-unsaved-2.json": it already exists`.
+
+### Bug 2: a voltage label can hide all of a warning wall
+This is like the first review's bug, but it hides the sign of spacing, and not of a neck.
+
+**Input.** Open this 6S1P layout, and look at the bottom face:
+
+    {"series": 6, "parallel": 1, "cell_volts": 3.6, "pitch_mm": 22,
+     "new_plate_setback_mm": 0.5, "spacing_table": "15, 1; 60, 2", "cells": ["+-.", "-+.", ".+-"],
+     "top_plates": [{"spots": "r1c1 r1c2", "setback_mm": 0.5}, {"spots": "r2c2 r3c3", "setback_mm": 0.5},
+                    {"spots": "r3c2 r2c1", "setback_mm": 0.5}],
+     "bottom_plates": [{"spots": "r1c1", "setback_mm": 0.5}, {"spots": "r1c2 r2c2", "setback_mm": 0.5},
+                       {"spots": "r3c3 r3c2", "setback_mm": 0.5}, {"spots": "r2c1", "setback_mm": 0.5}]}
+
+**Right answer.** Some of the double wall that README.md describes, between r1c1 and r2c1, which are too close for their 21.6 V. With the table `60, 1`, some of a heavy wall.
+
+**What it did.** With either table, that line reads `╰──┬21.6V╮`. The harm is small, since the label turns red or yellow, and a failing gap is still listed and has its `!` marks. But with `NO_COLOR=1` and `60, 1`, the face's highest voltage has no warning on the board, while the 14.4 V beside it has a heavy wall.
+
+### For the owner to decide
+I saw each of these. The worst come first.
+1. **Layouts of one name in different folders replace each other's exports.** I exported a failing va/pack.json, and then a passing vb/pack.json. That left one pack-report.txt, which says PASS, and neither it nor the pictures say which layout they're from.
+2. **A slip of the pen gets good cells called reversed.** In the example, `l p l p` joins T1 to T2. The short is rightly listed first, but r1c2, r2c2 and r3c2 are also listed as reversed, and get the only `!` marks. The fault is in the metal. NOTES.md allows this.
+3. **Only four signals rescue a drawing.** README.md says "a signal". HUP, INT, QUIT and TERM leave a copy, but USR1, USR2, ALRM, XCPU and PWR lose the changes.
+4. **Undo's memory has no limit.** On a 96S74P pack it grows by 120 KB an edit, to about 490 MB after 4,000. Each step of the pen that adds metal is an edit.
+5. **On a small screen, a refused setting seems to do nothing.** At 60 by 16, the reason is out of view at the bottom of the dialog. At 80 by 24 it fits, even with a long table.
+
+### What I tried
+- **What the export says.** 3,000 random winding chains, with flipped, added and missing cells, and joined or stray plates, against a separate model. It agreed on the report's counts, groups, voltages, shorts, unconnected cells, stray plates and separate parts, and on each tap's plate and voltage. Both pictures had every pole, label and tap in the right place.
+- **What the board shows.** 300 of those in tmux, on either face, scrolled as far as row and column 999. Its poles, walls, voltages, taps and cursor agreed with the model, except where a label or a `!` covers something.
+- **The terminal.** Ctrl-Z followed by `fg`, `bg`, `kill`, `exit` or a closed terminal, which always kept the drawing. Also resizing with a dialog open, pasting on the board, scrolling a long report, and `q y` after someone else's save.
+- **Tables from spreadsheets.** Rows with decimal commas or thousands separators, quotes, headings, empty columns and UTF-16 are refused with a reason. Layout names with markup, control characters or Latin-1 give well-formed pictures.
+- **Size.** 7,104 cells export in under half a second, with a plate on every end or with a 100 mm gap at a 5 mm pitch. Current on a 400 by 400 plate with scattered cells and lugs takes 3 to 4 s.
+
+I read the pictures as XML, and didn't see them rendered.
