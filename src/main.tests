@@ -178,6 +178,47 @@ test "whatever goes wrong, the changes are kept if either folder can be written"
   })
 }
 
+// Editor N removes the cell in column N of the first row, counting from 0.
+fn drawing_of_editor(index: Int) -> Text {
+  var drawn = good_pack()
+  drawn.remove_cells([Spot { row: 1, column: index + 1 }])
+  layout_file.encode(drawn)
+}
+
+test "editors that stop together each get a whole copy, in whatever order they reach the disk"
+    with scenarios {
+  scenarios.run(main, autostart: false, () => {
+    count = each(2, 4)
+    (blocked, usable) = each(("out", spare_folder), (spare_folder, "out"))
+    write_file(blocked, "not a folder")
+    write_file("{usable}/pack-unsaved-2.json", "an earlier copy")
+    editors = List.filled_by(count, index => {
+      write_file("v{index}/pack.json", layout_file.encode(good_pack()))
+      editor = start("v{index}/pack.json --out out")
+      press(editor, "{"l".repeat(index)}x", "11 cells")
+      editor
+    })
+
+    simulate(only: [], () => {
+      for index, editor in editors {
+        match index {
+          0 => editor.signal(:hup)
+          1 => editor.signal(:term)
+          2 => editor.type_text("\x03")
+          else => editor.close_input()
+        }
+      }
+
+      for editor in editors { expect editor.wait_for_exit(10m) is not none }
+    })
+
+    wanted = List.filled_by(count, index => drawing_of_editor(index)) + ["an earlier copy"]
+    expect read_file("{usable}/pack-unsaved-2.json") == "an earlier copy"
+    expect names_in(usable).filter_map(name => read_file("{usable}/{name}")).sorted()
+      == wanted.sorted()
+  })
+}
+
 test "if Ctrl-C can't make a copy, it prints the drawing" with scenarios {
   scenarios.run(main, autostart: false, () => {
     for folder in ["out", spare_folder] { write_file(folder, "not a folder") }

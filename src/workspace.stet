@@ -108,6 +108,17 @@ fn spare_folder() -> Path {
 }
 
 fn Workspace.save_copy_in(self, folder: Path, drawn: Layout) -> Text {
+  // It saves the whole drawing, and has no way to replace or remove a file.
+  claim if succeeds { io.save_new(_, layout_file.encode(drawn), _) returned _ }
+  claim never uses files except [io.make_folders, io.exists, io.save_new]
+
+  // It only gives up if the folder is at fault, and never because a name was taken.
+  claim if fails {
+    io.make_folders failed _
+      or io.exists failed _
+      or any io.save_new(_, _, _) failed refusal { refusal.reason is not :exists }
+  }
+
   io.make_folders(folder)
   var number = 1
   while io.exists(@copy_path(folder, number)) { number += 1 }
