@@ -16,6 +16,7 @@
 10. A reported neck is a real split, with its true current and width.
 11. Every plate is in its face's cutting file exactly once, whole and at its true size.
 12. A cutting file draws nothing but the plates' edges.
+13. However many editors stop together, each unsaved drawing gets its own whole copy, if either rescue folder can be written. No copy replaces another.
 
 ## Other rules
 - Rows and columns run from 1 to 999, and even rows sit half a pitch to the right. Lengths, voltages, currents and ratings have two decimal places, and a number with more is refused.

@@ -120,14 +120,17 @@ fn Workspace.save_copy_in(self, folder: Path, drawn: Layout) -> Text {
   }
 
   io.make_folders(folder)
-  var number = 1
-  while io.exists(@copy_path(folder, number)) { number += 1 }
-  io.save_new(@copy_path(folder, number), layout_file.encode(drawn))
-  @copy_path(folder, number).display()
-}
+  contents = layout_file.encode(drawn)
+  var number = 0
+  loop {
+    number += 1
+    path: Path = "{folder}/{@name}-unsaved-{number}.json"
+    if io.exists(path) { continue }
 
-fn Workspace.copy_path(self, folder: Path, number: Int) -> Path {
-  "{folder}/{@name}-unsaved-{number}.json"
+    // Another editor may have taken the name since we looked.
+    io.save_new(path, contents) catch io.Error { reason: :exists, .. } { continue }
+    return path.display()
+  }
 }
 
 // How long an export waits for another to finish. The largest grid takes about a quarter of this.
