@@ -9,7 +9,9 @@ import ./design { Design }
 import ./drawing
 import ./grid { Spot }
 import ./report
-import ./sketch { at, bolted_module, example_module, good_pack, rated, row_of, sketch }
+import ./sketch {
+  at, bolted_module, example_as_it_comes, example_module, good_pack, rated, row_of, sketch,
+}
 
 fn screen(program: HostProcess) -> Text {
   var pane = tui.Pane.new(120, 24, 0)
@@ -571,6 +573,24 @@ test "with --cut, o cuts the drawing that's on the screen, and the option isn't 
     expect finish(program, "qy") == 0
     press(start("module.json --out later"), "o", "PASS: exported")
     expect names_in("later").size == 3
+  })
+}
+
+test "a cutting file's title is its picture's line of verdict and count" with scenarios {
+  scenarios.run(main, autostart: false, () => {
+    write_file("module.json", layout_file.encode(example_as_it_comes()))
+    expect run_command("module.json --export --cut --out out").exit_code == 1
+    verdict = each("FAIL", "PASS")
+    if verdict == "PASS" {
+      press(start("module.json --cut --out out"), "n++o", "PASS: exported")
+    }
+
+    line = "{verdict}: 36 cells (18 upright, 18 flipped), 12S3P, 43.2 V"
+    for (side, count) in [("top", 6), ("bottom", 7)] {
+      expect read_file("out/module-{side}.svg")?.contains(">{line}</text>") == true
+      expect read_file("out/module-{side}-cut.svg")?.contains("<title>{line}</title>") == true
+      expect cutting_file("module", side).outlines.size == count
+    }
   })
 }
 

@@ -42,8 +42,8 @@ pub fn folded_pack() -> Layout {
 
 pub fn at(name: Str) -> Spot { Spot.parse(name) else panic("{name} isn't a spot") }
 
-// examples/module.json, with B1 cut back so that it passes.
-pub fn example_module() -> Layout {
+// examples/module.json, which fails because its terminals are too close.
+pub fn example_as_it_comes() -> Layout {
   var drawn = sketch(
     "+-+-+-/".repeat(3) + "-+-+-+/".repeat(3),
     "aabbcc/".repeat(3) + "ddeeff/".repeat(3),
@@ -51,6 +51,12 @@ pub fn example_module() -> Layout {
   )
   drawn.set_design(Design { series: 12, parallel: 3 })
   drawn.set_spacing(SpacingTable.parse("15, 0.5; 40, 1; 60, 1.5; 150, 2.5; 500, 4"))
+  drawn
+}
+
+// The example, with B1 cut back so that it passes.
+pub fn example_module() -> Layout {
+  var drawn = example_as_it_comes()
   drawn.set_setback(layout.PlateId { side: :bottom, index: 0 }, 1)
   drawn
 }
