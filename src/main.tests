@@ -10,7 +10,7 @@ import ./drawing
 import ./grid { Spot }
 import ./report
 import ./sketch {
-  at, bolted_module, example_as_it_comes, example_module, good_pack, rated, row_of, sketch,
+  Doodle, at, bolted_module, example_as_it_comes, example_module, good_pack, rated, row_of, sketch,
 }
 
 fn screen(program: HostProcess) -> Text {
@@ -531,6 +531,31 @@ test "whatever an export writes, a table of that name is refused with no file to
       editor.type_text("oqy")
       expect editor.wait_for_exit(10s) == 2 and files_on_disk() == before
     }
+  })
+}
+
+// The names come from the export's folder, so this also covers any file that's added to it.
+fn expect_verdict_and_count_in_every_file(drawn: Layout, passes: Bool) {
+  write_file("pack.json", layout_file.encode(drawn))
+  expect run_command("{export_command} --cut").exit_code == if passes { 0 } else { 1 }
+  expect names_in("out").size >= parts_with_cut.size
+
+  upright = drawn.cells.values().count(cell => cell is :upright)
+  flipped = drawn.cells.values().count(cell => cell is :flipped)
+  count = " {(upright + flipped).with_noun("cell", "cells")} ({upright} upright, {flipped} flipped)"
+  for name in names_in("out") {
+    text = read_file("out/{name}") else panic("{name} was just listed")
+    expect text.contains("PASS") == passes and text.contains("FAIL") != passes
+    expect text.contains(count)
+  }
+}
+
+test "every file of any export has the drawing's verdict and cell count" (doodle: Doodle)
+    with scenarios {
+  scenarios.run(main, autostart: false, () => {
+    drawn = doodle.layout()
+    expect_verdict_and_count_in_every_file(row_of(drawn.cells.size + 1), true)
+    expect_verdict_and_count_in_every_file(drawn, Review.of(Frozen.of(drawn)).passes)
   })
 }
 
