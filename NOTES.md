@@ -1,14 +1,14 @@
 # Notes
 
 ## Open question
-- Should an export without `--cut` remove the last export's cutting files? The ticket only says that it writes none. For now it removes them, since they carry no verdict, and old outlines beside a new PASS could be cut by mistake. The cost is that a file of your own called NAME-top-cut.svg or NAME-bottom-cut.svg, in the export folder, goes too.
+- Should an export without `--cut` remove the last export's cutting files? The ticket only says that it writes none. For now it removes them, since old outlines beside a new PASS could be cut by mistake. The cost is that a file of your own called NAME-top-cut.svg or NAME-bottom-cut.svg, in the export folder, goes too.
 
 ## Rules that must always hold
 1. A drawing with a short, a reversed cell or an unconnected cell never passes.
 2. A drawing only passes if it makes one chain, in which every parallel group has exactly the intended number of cells.
 3. The gap between two neighboring plates is judged by the voltage between those two, and a gap is never taken to be wider than it is.
 4. The voltage on a plate is the one that the drawing really gives it. If it has none, none is shown.
-5. An export shows the drawing as it is, with its true cell count and verdict.
+5. An export shows the drawing as it is, and every one of its files has the true cell count and verdict.
 6. I don't lose my drawing: what I save comes back the same, and a file that can't be read is left alone.
 7. No drawing passes if any two plates on one face have more voltage between them than the table covers.
 8. A table that I give under one of the export's names is never replaced.
@@ -40,7 +40,7 @@
 - Problems of current are listed as terminals with no lug, then plates with a stray lug, each in the order of their names, and then necks, most loaded first. For a terminal with no lug, `n` goes to its first spot.
 - A needed width is worked out from the exact current, and not from the rounded one that's shown.
 - The screen shows the bottom face as if seen through from above. Its export is seen from below, and so is mirrored.
-- A failing drawing can be exported, and both pictures and the report say FAIL. With `--cut` it gets cutting files too, which have no verdict.
+- A failing drawing can be exported, and every file says FAIL.
 - An export replaces the last one of that name, including its cutting files, even if it writes none itself.
 - With `--cut`, the message after an export ends in `, with cutting files`. A face with no plates gets an empty sheet.
 - Exports to one folder take turns, and one gives up after waiting for a minute. Once it has its turn, it removes every old file of its name that it can, and only writes if all five are gone.

@@ -124,9 +124,9 @@ pub fn Picture.read(source: Str) -> Picture {
 }
 
 // Each outline is one closed line, around a plate or a hole.
-pub data CuttingFile { width: F64, height: F64, outlines: List<List<Cut>> }
+pub data CuttingFile { title: Text, width: F64, height: F64, outlines: List<List<Cut>> }
 
-// The file may hold nothing but closed black lines, 0.1 mm wide and with no fill.
+// The file may hold nothing but a title and closed black lines, 0.1 mm wide and with no fill.
 pub fn CuttingFile.read(source: Str) -> CuttingFile {
   lines = source.lines()
   root = Tag.read(lines[0])
@@ -134,7 +134,10 @@ pub fn CuttingFile.read(source: Str) -> CuttingFile {
   expect root.attributes.keys() == ["xmlns", "width", "height", "viewBox"]
   expect root.attributes["xmlns"] == "http://www.w3.org/2000/svg"
 
-  paths = lines[1..lines.size - 1].map(line => Tag.read(line))
+  title = lines[1].strip_prefix("<title>")?.strip_suffix("</title>") else panic("there's no title")
+  expect not title.contains("<")
+
+  paths = lines[2..lines.size - 1].map(line => Tag.read(line))
   for path in paths {
     expect path.name == "path" and path.words == "" and path.attributes.size == 4
     expect ["fill", "stroke", "stroke-width"].map(key => path.attributes[key])
@@ -142,7 +145,7 @@ pub fn CuttingFile.read(source: Str) -> CuttingFile {
   }
 
   (width, height) = root.size_at_full_scale()
-  CuttingFile { width, height, outlines: paths.flat_map(path => path.outlines()) }
+  CuttingFile { title, width, height, outlines: paths.flat_map(path => path.outlines()) }
 }
 
 // `left` and `right` are from the sheet's left edge.

@@ -57,21 +57,27 @@ pub fn svg(found: Review, side: Side, name: Str) -> Text {
   picture.xml()
 }
 
-// Just the plates' edges, where the picture has them, since a cutter follows all that's drawn.
-pub fn cutting_svg(drawn: Layout, side: Side) -> Text {
+// Just the plates' edges, where the picture has them, since a cutter follows all that's drawn. So
+// the verdict goes in the title, which isn't drawn.
+pub fn cutting_svg(found: Review, side: Side) -> Text {
   // Each of the face's plates is drawn once.
-  claim Sheet.edges.calls.size == drawn.face(side).plates.size
-  claim every plate in drawn.face(side).plates { Sheet.edges(_, plate) called }
+  claim Sheet.edges.calls.size == found.layout.face(side).plates.size
+  claim every plate in found.layout.face(side).plates { Sheet.edges(_, plate) called }
 
-  sheet = Sheet.of(drawn, side)
-  edges = drawn.face(side).plates.map(plate => sheet.edges(plate))
+  sheet = Sheet.of(found.layout, side)
+  edges = found.layout.face(side).plates.map(plate => sheet.edges(plate))
   (width, height) = sheet.size()
   file: Html = """
     <svg xmlns="http://www.w3.org/2000/svg" width="{width}mm" height="{height}mm" viewBox="0 0 {width} {height}">
+    <title>{verdict_line(found)}</title>
     {edges}</svg>
 
     """
   file.xml()
+}
+
+fn verdict_line(found: Review) -> Text {
+  "{found.verdict()}: {report.cell_count(found)}, {found.pack()}"
 }
 
 fn mm(length: F64) -> Text { length.to_fixed(3) }
@@ -209,7 +215,6 @@ fn Sheet.heading(self, found: Review, name: Str) -> List<Html> {
     "bottom face, seen from below (columns run from right to left)"
   }
 
-  result = "{found.verdict()}: {report.cell_count(found)}, {found.pack()}"
   key = "Scale 1:1, pitch {format_length(found.layout.design.pitch)}. ◆ is a measuring tap. A red bar is a gap that fails."
   var basis = report.current_basis(found)
   if found.current is not none { basis.add(". A dashed red line is a neck that fails.") }
@@ -218,7 +223,7 @@ fn Sheet.heading(self, found: Review, name: Str) -> List<Html> {
     @text(Point { x, y: 0.5 * @pitch }, "{name}: {view}", 0.22, anchor: "start"),
     @text(
       Point { x, y: 0.85 * @pitch },
-      result,
+      verdict_line(found),
       0.22,
       if found.passes { "#1b5e20" } else { alarm_color },
       "start",

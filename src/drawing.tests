@@ -67,6 +67,10 @@ test "a neck is marked on its own face, and only if it fails" {
 
 // The rest of this file measures the pictures and cutting files, since plates are cut from them.
 
+fn cutting_file(drawn: Layout, side: Side) -> CuttingFile {
+  CuttingFile.read(cutting_svg(Review.of(Frozen.of(drawn)), side))
+}
+
 // A picture, with where the grid lies on it. `origin` is worked out from the cells that it shows.
 data Measured { picture: Picture, side: Side, pitch: F64, origin: cutter.Point }
 
@@ -187,10 +191,12 @@ fn Measured.check_metal(self, drawn: Layout) {
   }
 }
 
-// The cutting file has the picture's sheet, and just the cuts that `check_metal` measured.
+// The cutting file has the picture's sheet and verdict, and just the cuts that `check_metal`
+// measured.
 fn Measured.check_cutting_file(self, drawn: Layout) {
-  file = CuttingFile.read(cutting_svg(drawn, @side))
+  file = cutting_file(drawn, @side)
   expect file.width == @picture.width and file.height == @picture.height
+  expect file.title == @picture.labels.first_where(label => label.words.contains("upright"))?.words
   cuts = file.outlines.flat_map(each => each)
   expect cuts == @picture.pieces.flat_map(piece => piece.cuts)
 
@@ -323,14 +329,14 @@ test "any drawing is drawn to scale, and no gap is narrower than its report says
 }
 
 test "the example's plates are cut where the pictures have them, with the bottom mirrored" {
-  t1 = Bounds.of(CuttingFile.read(cutting_svg(example_module(), :top)).outlines[0])
+  t1 = Bounds.of(cutting_file(example_module(), :top).outlines[0])
   expect is_about(t1.left, 18.1) and is_about(t1.right, 72.1) and is_about(t1.height, 62.354)
 
-  b1 = Bounds.of(CuttingFile.read(cutting_svg(example_module(), :bottom)).outlines[0])
+  b1 = Bounds.of(cutting_file(example_module(), :bottom).outlines[0])
   expect is_about(b1.left, 128.6) and is_about(b1.right, 159.6) and is_about(b1.height, 61.199)
 }
 
 test "a face with no plates has nothing to cut" {
   drawn = each(Layout.new(), sketch("+-", "", "aa"))
-  expect CuttingFile.read(cutting_svg(drawn, :top)).outlines == []
+  expect cutting_file(drawn, :top).outlines == []
 }

@@ -151,8 +151,8 @@ pub fn Workspace.export(self, found: Review) -> Text fails Failure {
 
   // Each face's cutting file is saved under its own name, and none is drawn unless it's wanted.
   claim if succeeds and @wants_cutting_files {
-    has_cutting_file(@part("top-cut.svg"), found.layout.value, :top)
-      and has_cutting_file(@part("bottom-cut.svg"), found.layout.value, :bottom)
+    has_cutting_file(@part("top-cut.svg"), found, :top)
+      and has_cutting_file(@part("bottom-cut.svg"), found, :bottom)
   }
 
   claim if not @wants_cutting_files { drawing.cutting_svg never called }
@@ -166,8 +166,8 @@ pub fn Workspace.export(self, found: Review) -> Text fails Failure {
     io.save(top, drawing.svg(found, :top, @name))
     io.save(bottom, drawing.svg(found, :bottom, @name))
     if @wants_cutting_files {
-      io.save(top_cut, drawing.cutting_svg(found.layout.value, :top))
-      io.save(bottom_cut, drawing.cutting_svg(found.layout.value, :bottom))
+      io.save(top_cut, drawing.cutting_svg(found, :top))
+      io.save(bottom_cut, drawing.cutting_svg(found, :bottom))
     }
 
     io.save(connections, report.write(found, @name))
@@ -194,8 +194,8 @@ fn Workspace.part(self, ending: Str) -> Path { "{@folder}/{@name}-{ending}" }
 
 spec fn was_removed(path: Path) -> Bool { io.remove(path, _) returned _ }
 
-spec fn has_cutting_file(path: Path, drawn: Layout, side: Side) -> Bool {
-  io.save(path, drawing.cutting_svg(drawn, side), _) returned _
+spec fn has_cutting_file(path: Path, found: Review, side: Side) -> Bool {
+  io.save(path, drawing.cutting_svg(found, side), _) returned _
 }
 
 // This goes on past a file that can't be removed, since the others may say PASS.

@@ -46,7 +46,9 @@ for side in ("top", "bottom"):
 assert export(layout, "--cut") == (0, report)
 for side in ("top", "bottom"):
     outlines = [path.get("d") for path in ElementTree.parse(f"car-{side}.svg").findall("{*}path")]
-    assert [drawn.get("d") for drawn in ElementTree.parse(f"car-{side}-cut.svg").getroot()] == outlines
+    title, *drawn = ElementTree.parse(f"car-{side}-cut.svg").getroot()
+    assert title.tag.endswith("}title") and title.text.startswith(f"PASS: {SERIES * PARALLEL:,} cells"), title.text
+    assert [path.get("d") for path in drawn] == outlines
 
 # With one lug in its corner, nearly all of a terminal's current has to cross one join.
 terminals = [layout["bottom_plates"][0], layout["top_plates" if SERIES % 2 else "bottom_plates"][-1]]
