@@ -1,5 +1,5 @@
 import ./design { Count, Design }
-import ./sketch { good_pack, sketch }
+import ./sketch { at, example_as_it_comes, good_pack, sketch }
 
 fn problems_in(take drawn: Layout, series: Count = 4, parallel: Count = 3) -> List<Text> {
   drawn.set_design(Design { series, parallel })
@@ -28,6 +28,32 @@ test "in a group of two, the rest of the chain says which cell is reversed" {
 test "a whole group that's reversed isn't a short, but is found" {
   expect problems_in(sketch("+++", "aab", "abb"), 3, 1)
     == ["Reversed cell: r1c2 faces against the other cells"]
+}
+
+test "joining two plates by mistake doesn't get their cells called reversed" {
+  var drawn = example_as_it_comes()
+  drawn.extend_plate(:top, at("r1c2"), at("r1c3"))
+  expect problems_in(drawn, 12, 3) == [
+    "Short: the cells between B2 and T1 face both ways",
+    "Group size: 6 cells between B2 and T1, instead of 3",
+  ]
+
+  drawn.flip_cells([at("r5c5")])
+  expect problems_in(drawn, 12, 3).filter(line => line.starts_with("Reversed"))
+    == ["Reversed cell: r5c5 faces against the other cells"]
+}
+
+test "in a group of the right size, one reversed cell is named, and so are all three" {
+  var drawn = example_as_it_comes()
+  drawn.flip_cells([at("r1c2")])
+  expect problems_in(drawn, 12, 3) == [
+    "Short: the cells between B2 and T1 face both ways",
+    "Reversed cell: r1c2 faces against the other cells",
+  ]
+
+  drawn.flip_cells([at("r2c2"), at("r3c2")])
+  expect problems_in(drawn, 12, 3)
+    == [1, 2, 3].map(row => "Reversed cell: r{row}c2 faces against the other cells")
 }
 
 test "joining the terminals is a short" {
