@@ -1,6 +1,7 @@
 // These read the board's characters, as someone with no colors would.
+import ./design { Design }
 import ./layout { Layout }
-import ./sketch { at, example_as_it_comes }
+import ./sketch { Doodle, at, example_as_it_comes, is_in_overfull_short }
 
 data Board { window: Window, lines: List<List<Char>> }
 
@@ -23,4 +24,15 @@ test "joining two plates by mistake flags all the cells that it shorts" {
   var drawn = example_as_it_comes()
   drawn.extend_plate(:top, at("r1c2"), at("r1c3"))
   expect grid.names(flagged_spots(drawn, each(Side.all))) == "r1c2 r1c3 r2c2 r2c3 r3c2 r3c3"
+}
+
+test "every cell of an overfull short is flagged, on both faces" (doodle: Doodle) {
+  var drawn = doodle.layout()
+  for parallel in 1..=4 {
+    drawn.set_design(Design { ..drawn.design, parallel })
+    shorted = drawn.cells.keys().filter(spot => is_in_overfull_short(drawn, spot))
+    for side in Side.all {
+      expect Set.of(flagged_spots(drawn, side)).has_all(Set.of(shorted))
+    }
+  }
 }

@@ -1,5 +1,7 @@
 import ./design { Count, Design }
-import ./sketch { at, example_as_it_comes, good_pack, sketch }
+import ./grid { Direction }
+import ./layout { Side }
+import ./sketch { Doodle, at, example_as_it_comes, good_pack, is_in_overfull_short, sketch }
 
 fn problems_in(take drawn: Layout, series: Count = 4, parallel: Count = 3) -> List<Text> {
   drawn.set_design(Design { series, parallel })
@@ -41,6 +43,35 @@ test "joining two plates by mistake doesn't get their cells called reversed" {
   drawn.flip_cells([at("r5c5")])
   expect problems_in(drawn, 12, 3).filter(line => line.starts_with("Reversed"))
     == ["Reversed cell: r5c5 faces against the other cells"]
+}
+
+fn listed_as_reversed(drawn: Layout) -> List<Spot> {
+  find(drawn, Circuit.of(drawn))
+    .filter(each => each.kind is :reversed_cell)
+    .flat_map(each => each.spots)
+}
+
+type OneToSix = Int where 1 <= it <= 6
+data Stroke { side: Side, row: OneToSix, column: OneToSix, way: Direction }
+
+test "whatever plates the pen joins, no good cell is called reversed" (strokes: [Stroke; 10]) {
+  var drawn = example_as_it_comes()
+  for stroke in strokes {
+    from = Spot { row: stroke.row, column: stroke.column }
+    drawn.extend_plate(stroke.side, from, from.neighbor(stroke.way) else continue)
+    expect listed_as_reversed(drawn) == []
+  }
+}
+
+test "only an overfull short's own cells are left off the reversed ones" (doodle: Doodle) {
+  var drawn = doodle.layout()
+  drawn.set_design(Design { ..drawn.design, parallel: 16 })  // No group can have more.
+  against_the_rest = listed_as_reversed(drawn)
+  for parallel in 1..16 {
+    drawn.set_design(Design { ..drawn.design, parallel })
+    expect listed_as_reversed(drawn)
+      == against_the_rest.filter(spot => not is_in_overfull_short(drawn, spot))
+  }
 }
 
 test "in a group of the right size, one reversed cell is named, and so are all three" {

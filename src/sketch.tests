@@ -93,6 +93,19 @@ pub fn row_of(count: Int) -> Layout {
   chain_along(List.filled_by(count, index => Spot { row: 1, column: index + 1 }), :upright)
 }
 
+// The cells between this one's two plates face both ways, and are more than a group should have.
+pub fn is_in_overfull_short(drawn: Layout, cell: Spot) -> Bool {
+  between = drawn.cells.filter_map((spot, orientation) => {
+    for side in Side.all {
+      if drawn.plate_at(side, spot) != (try drawn.plate_at(side, cell)) { return none }
+    }
+
+    orientation
+  })
+
+  between.has(:upright) and between.has(:flipped) and between.size > drawn.design.parallel
+}
+
 // Values for a test to generate, which make a small drawing with plates of any shape.
 pub data Doodle { pitch: Pitch, gap: Gap, spots: [[Marks; 4]; 4], setbacks: [Percent; 3] }
 
