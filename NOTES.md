@@ -27,7 +27,7 @@
 - A drawing also fails for the wrong number of groups, a fork in the chain, a separate part, or a plate that touches no cell.
 - Plates that cells join to a short show no voltage, and their gaps aren't judged until it's mended. A reversed cell in a group of several is also a short.
 - Separate parts each count from their own lowest plate. The gaps between them aren't judged.
-- The reversed cells are those that face against most of their chain. In a tie, either half may be named.
+- The reversed cells are those that face against most of their chain. In a tie, either half may be named. The cells of an overfull short count toward that, though they're never named.
 - Each row of the spacing table needs a higher voltage than the last, and no smaller a gap. Nothing is interpolated between rows.
 - The table is written for nominal voltages. Spacing to the cans, the other face and the housing isn't checked.
 - Two plates are neighbors if they're on the same face, and no farther apart than one pitch or the table's widest gap. Neighbors whose voltage is above the table's last row fail.

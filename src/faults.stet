@@ -17,8 +17,8 @@ pub fn find(drawn: Layout, found: Circuit) -> List<Problem> {
   problems.append(separate_parts(found.islands))
   for island in found.islands {
     links = links_of(island.groups)
-    problems.append(shorts(island, links))
-    problems.append(reversed_cells(links))
+    problems.append(shorts(island, links, drawn.design.parallel))
+    problems.append(reversed_cells(links, drawn.design.parallel))
     problems.append(branches(drawn, island, links))
     problems.append(wrong_sizes(links, drawn.design.parallel))
   }
@@ -48,6 +48,14 @@ fn each_link(links: Links) -> List<Link> {
 }
 
 fn Link.spots(self) -> List<Spot> { (@forward + @backward).sorted() }
+
+fn Link.faces_both_ways(self) -> Bool { not @forward.is_empty() and not @backward.is_empty() }
+
+// The cells face both ways, and there are more than a group should have. Joining two plates by
+// mistake does that to good cells, so none of them is called reversed.
+fn Link.is_overfull_short(self, parallel: Int) -> Bool {
+  @faces_both_ways() and @forward.size + @backward.size > parallel
+}
 
 fn unconnected(drawn: Layout, cell: Cell) -> Problem? {
   spot = cell.spot
@@ -89,16 +97,16 @@ fn separate_parts(islands: [Island]) -> List<Problem> {
 
 // Cells that face both ways between two plates are the usual short. If there are none, this names
 // one longer loop.
-fn shorts(island: Island, links: Links) -> List<Problem> {
+fn shorts(island: Island, links: Links, parallel: Int) -> List<Problem> {
   :short(ring) = island.potential else return []
-  opposed =
-    each_link(links).filter(link => not link.forward.is_empty() and not link.backward.is_empty())
+  opposed = each_link(links).filter(link => link.faces_both_ways())
   if not opposed.is_empty() {
     return opposed.map(link => {
       Problem {
         kind: :short,
         detail: "the cells between {link.from} and {link.to} face both ways",
         spots: link.spots(),
+        is_overfull_short: link.is_overfull_short(parallel),
       }
     })
   }
@@ -113,13 +121,15 @@ fn shorts(island: Island, links: Links) -> List<Problem> {
 
 // A cell is reversed if it faces against most of its chain. Where the plates don't form a line,
 // there's only its own group to go by.
-fn reversed_cells(links: Links) -> List<Problem> {
+fn reversed_cells(links: Links, parallel: Int) -> List<Problem> {
   spots = match line_of(links) {
     some(line) => fewer(line.flat_map(link => link.forward), line.flat_map(link => link.backward))
     none => each_link(links).flat_map(link => fewer(link.forward, link.backward))
   }
 
-  spots.sorted().map(spot => {
+  overfull = each_link(links).filter(link => link.is_overfull_short(parallel))
+  in_doubt = Set.of(overfull.flat_map(link => link.spots()))
+  spots.filter(spot => not in_doubt.has(spot)).sorted().map(spot => {
     Problem { kind: :reversed_cell, detail: "{spot} faces against the other cells", spots: [spot] }
   })
 }

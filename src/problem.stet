@@ -17,7 +17,13 @@ pub table Kind     | title: Str {
 }
 
 // `spots` is where to look. `side` is none if the problem isn't on just one face.
-pub data Problem { kind: Kind, detail: Text, spots: List<Spot> = [], side: Side? = none }
+pub data Problem {
+  kind: Kind,
+  detail: Text,
+  spots: List<Spot> = [],
+  side: Side? = none,
+  is_overfull_short: Bool = false,
+}
 
 pub Problem is Shown {
   fn text(self) -> Text { "{@kind.title}: {@detail}" }
