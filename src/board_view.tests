@@ -1,7 +1,10 @@
 // These read the board's characters, as someone with no colors would.
-import ./design { Design }
+import random
+import ./design { CellVolts, Design }
 import ./layout { Layout }
-import ./sketch { Doodle, at, example_as_it_comes, is_in_overfull_short, rated, sketch }
+import ./sketch {
+  Doodle, at, chain_along, example_as_it_comes, is_in_overfull_short, rated, sketch, winding,
+}
 import ./spacing_table { SpacingTable }
 
 data Board { window: Window, lines: List<List<Char>> }
@@ -57,4 +60,137 @@ test "a label moves off a neck, unless it's short enough to leave some dashes" {
   (top, bottom) = (Board.of(state, :top), Board.of(state, :bottom))
   expect top.line(3) == "╰──╮╌╌ ╌╌╭──╯" and top.line(1).contains("3.65V")
   expect bottom.line(3) == "╰──╮╌0V╌╌╭──╯"
+}
+
+fn Board.has(self, x: Int, y: Int, choices: Str) -> Bool {
+  @lines.get(y)?.get(x) is some(shown) and choices.contains("{shown}")
+}
+
+// A label, as it's read off the board.
+data Words { text: Text, left: Int, right: Int, y: Int }
+
+fn Words.is_near(self, x: Int, y: Int, columns: Int, lines: Int) -> Bool {
+  @left - columns <= x <= @right + columns and (y - @y).abs() <= lines
+}
+
+fn Board.labels(self) -> List<Words> {
+  var found = List<Words>()
+  for y in 1..@lines.size by 2 {
+    var text = ""
+    for x in 0..=@lines[y].size {
+      if @has(x, y, "0123456789.~?V") {
+        text.push_char(@lines[y][x])
+      } else if not text.is_empty() {
+        found.push(Words { text, left: x - text.size, right: x - 1, y })
+        text = ""
+      }
+    }
+  }
+
+  found
+}
+
+// Each plate in view has one whole label, above or below a spot of its own, and there are no
+// others.
+fn Board.expect_every_label(self, state: App, side: Side) {
+  labels = @labels()
+  plates = Set.of(@window.block().spots().filter_map(spot => state.layout().plate_at(side, spot)))
+  expect labels.size == plates.size
+  for id in plates {
+    text = if state.review.volts(id) is some(volts) { short_volts(volts) } else { "?V" }
+    expect labels.any(
+      label => label.text == text and state.layout().plate(id).spots.any(spot => {
+        label.is_near(@window.x(spot.across()), @window.y(spot.row) + 1, 0, 1)
+      })
+    )
+  }
+}
+
+// The characters of the side that two spots share.
+fn Board.between(self, here: Spot, there: Spot) -> List<(Int, Int)> {
+  x = (@window.x(here.across()) + @window.x(there.across())).floor_div(2)
+  y = (@window.y(here.row) + @window.y(there.row)) / 2 + 1
+  if here.row == there.row { [(x, y)] } else { [(x, y), (x + 1, y)] }
+}
+
+fn Board.has_near(self, label: Words, columns: Int, shapes: Str) -> Bool {
+  for x in label.left - columns..=label.right + columns {
+    if [-1, 0, 1].any(down => @has(x, label.y + down, shapes)) { return true }
+  }
+
+  false
+}
+
+// If any of these sides is in view, the wall shows on one, or right beside a label that covers one.
+// It may be in several places, so it also has to show close to each label that covers some.
+fn Board.expect_sign(self, sides: [(Spot, Spot)], shapes: Str) {
+  if not sides.any(((a, b)) => @window.block().has(a) or @window.block().has(b)) { return }
+  places = sides.flat_map(((here, there)) => @between(here, there))
+  covering = @labels().filter(label => places.any(((x, y)) => label.is_near(x, y, 0, 0)))
+  expect places.any(((x, y)) => @has(x, y, shapes))
+    or covering.any(label => @has_near(label, 1, shapes))
+  expect covering.all(label => @has_near(label, 2, shapes))
+}
+
+fn shared_sides(drawn: Layout, first: PlateId, second: PlateId) -> List<(Spot, Spot)> {
+  drawn.plate(first).spots.flat_map(here => {
+    here.neighbors()
+      .filter(there => drawn.plate(second).spots.has(there))
+      .map(there => (here, there))
+  })
+}
+
+fn expect_every_label_and_warning(drawn: Layout, cursor: Spot, size: (Int, Int)) {
+  var state = App.new(drawn, "pack")
+  for _ in 1..cursor.row { state.act(:down) }
+  for _ in 1..cursor.column { state.act(:step(:east)) }
+  for side in Side.all {
+    board = Board.of(state, side, size)
+    board.expect_every_label(state, side)
+    for gap in state.review.clearances.filter(gap => gap.pair.first.side == side) {
+      sides = shared_sides(drawn, gap.pair.first, gap.pair.second)
+      if gap.is_violation() {
+        board.expect_sign(sides, "═║")
+      } else if gap.is_high(drawn) {
+        board.expect_sign(sides, "━┃")
+      }
+    }
+
+    for neck in state.review.current?.narrow_necks() else [] {
+      if neck.plate.side == side { board.expect_sign(neck.joins, "╌╎") }
+    }
+  }
+}
+
+fn group_along(spots: [Spot]) -> Layout {
+  var drawn = sketch("", "", "")
+  drawn.set_design(Design { series: 1, parallel: spots.size })
+  drawn.place_cells(spots, :upright)
+  for side in Side.all { drawn.lay_plate(side, spots) }
+  drawn
+}
+
+// A board of this size has room for at least one spot.
+type Columns = Int where 13 <= it <= 80
+type Lines = Int where 4 <= it <= 24
+
+test "on a pack of any shape, each plate in view has its label, and each warning a sign" (
+  seed: u64,
+  cell_volts: CellVolts,
+  size: (Columns, Lines),
+) {
+  var rng = random.new(seed)
+  spots = winding(List.filled_by(60, _ => Direction.all[rng.below(6)]))
+  for shape in [chain_along(spots, :upright), group_along(spots)] {
+    var drawn = rated(shape, 500)
+    drawn.set_design(Design { ..drawn.design, cell_volts })
+    drawn.set_spacing(SpacingTable.parse("{cell_volts * 8}, 1; 9000, 2"))
+    chain = App.new(drawn, "pack").review.chain else panic("it's one chain")
+    for id in [chain[0], chain[chain.size - 1]] {
+      drawn.set_lugs(id.side, [drawn.plate(id).spots[0]], true)
+    }
+
+    expect_every_label_and_warning(drawn, spots[rng.below(spots.size)], size)
+    expect_every_label_and_warning(drawn, spots[0], (80, 24))
+  }
 }

@@ -2,7 +2,7 @@
 import ./design { CellVolts, Design }
 import ./grid { Spot }
 import ./layout { Orientation, Side }
-import ./sketch { chain_along, good_pack, sketch }
+import ./sketch { chain_along, good_pack, sketch, winding }
 import ./spacing_table { SpacingTable }
 
 // The plates under a cell's negative and positive ends.
@@ -141,16 +141,6 @@ test "a good pack with a few slips is judged as the model judges it" (slips: Lis
 
     _ = compare_with_model(drawn)
   }
-}
-
-// A walk that leaves out any step onto a spot that it's been to.
-fn winding(steps: [grid.Direction]) -> List<Spot> {
-  var spots: List<Spot> = [Spot { row: 20, column: 20 }]
-  for step in steps {
-    if spots[spots.size - 1].neighbor(step) is some(next) { spots.push_unique(next) }
-  }
-
-  spots
 }
 
 test "a chain of any shape is judged as the model judges it, wherever its table stops" (

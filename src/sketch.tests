@@ -89,6 +89,16 @@ pub fn chain_along(spots: [Spot], first: Orientation) -> Layout {
   drawn
 }
 
+// A walk that leaves out any step onto a spot that it's been to.
+pub fn winding(steps: [grid.Direction]) -> List<Spot> {
+  var spots: List<Spot> = [Spot { row: 20, column: 20 }]
+  for step in steps {
+    if spots[spots.size - 1].neighbor(step) is some(next) { spots.push_unique(next) }
+  }
+
+  spots
+}
+
 pub fn row_of(count: Int) -> Layout {
   chain_along(List.filled_by(count, index => Spot { row: 1, column: index + 1 }), :upright)
 }
