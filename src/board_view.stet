@@ -48,14 +48,15 @@ pub fn draw(edit frame: Frame, state: App, side: Side) {
   window = Window.around(state.cursor, state.layout().extent(), frame)
   draw_rulers(edit frame, window)
   warnings = warnings_for(state)
-  draw_walls(edit frame, window, state, side, warnings)
+  var signs = Map<(Int, Int), Warning>()
+  draw_walls(edit frame, edit signs, window, state, side, warnings)
   lugs = Set.of(state.layout().lugs(side).filter(lug => window.block().has(lug)))
   for spot in window.block().spots() {
     draw_spot(edit frame, window, state, side, spot, lugs.has(spot))
   }
 
-  draw_narrow_necks(edit frame, window, state, side)
-  draw_voltages(edit frame, window, state, side, warnings)
+  draw_narrow_necks(edit frame, edit signs, window, state, side)
+  draw_voltages(edit frame, edit signs, window, state, side, warnings)
   flag_problems(edit frame, window, state, side)
 }
 
@@ -91,18 +92,40 @@ table Wall     | level: Str | upright: Str | style: Style {
   plain        | "─"        | "│"          | Style {}
   high_voltage | "━"        | "┃"          | Style { color: :yellow, bold: true }
   too_close    | "═"        | "║"          | alarm
+  narrow_neck  | "╌"        | "╎"          | alarm
 }
 
-// The walls that aren't plain, by the plates on either side.
-type Warnings = Map<(PlateId?, PlateId?), Wall>
+// A wall that isn't plain, and the plates on either side. A neck has its own plate on both.
+data Warning { wall: Wall, plates: (PlateId, PlateId) }
+
+// The warning that each character of the frame shows, by its column and line.
+type Signs = Map<(Int, Int), Warning>
+
+// Draws one character of a wall, which is plain if there's no warning.
+fn put_wall(
+  edit frame: Frame,
+  edit signs: Signs,
+  x: Int,
+  y: Int,
+  warning: Warning?,
+  is_upright: Bool = false,
+) {
+  wall = warning?.wall else Wall.plain
+  frame.put(x, y, if is_upright { wall.upright } else { wall.level }, wall.style)
+  if warning is some(shown) and x < frame.columns and y < frame.rows { signs[(x, y)] = shown }
+}
+
+// The warnings about gaps, by the plates on either side.
+type Warnings = Map<(PlateId?, PlateId?), Warning>
 
 fn warnings_for(state: App) -> Warnings {
-  var warnings = Map<(PlateId?, PlateId?), Wall>()
+  var warnings = Map<(PlateId?, PlateId?), Warning>()
   for each in state.review.clearances {
     if not each.is_violation() and not each.is_high(state.layout()) { continue }
     wall: Wall = if each.is_violation() { :too_close } else { :high_voltage }
-    warnings[(each.pair.first, each.pair.second)] = wall
-    warnings[(each.pair.second, each.pair.first)] = wall
+    warning = Warning { wall, plates: (each.pair.first, each.pair.second) }
+    warnings[(each.pair.first, each.pair.second)] = warning
+    warnings[(each.pair.second, each.pair.first)] = warning
   }
 
   warnings
@@ -110,7 +133,14 @@ fn warnings_for(state: App) -> Warnings {
 
 // Draws a wall wherever a plate ends. Each turn of the loop takes the point where four half bricks
 // meet, and draws it with what lies below it and to its right.
-fn draw_walls(edit frame: Frame, window: Window, state: App, side: Side, warnings: Warnings) {
+fn draw_walls(
+  edit frame: Frame,
+  edit signs: Signs,
+  window: Window,
+  state: App,
+  side: Side,
+  warnings: Warnings,
+) {
   for row in window.first.row..=window.last.row + 1 {
     for across in 2 * window.first.column - 2..=2 * window.last.column + 1 {
       above_left = plate_covering(state, side, row - 1, across)
@@ -127,14 +157,21 @@ fn draw_walls(edit frame: Frame, window: Window, state: App, side: Side, warning
         junction(above_left != above, below_left != below, above_left != below_left, above != below)
       if corner != " " { frame.put(x, y, corner, Style {}) }
       if above != below {
-        wall = warnings.get((above, below)) else Wall.plain
-        frame.put(x + 1, y, wall.level.repeat(half_width - 1), wall.style)
-        if corner == Wall.plain.level { frame.put(x, y, wall.level, wall.style) }
+        first = if corner == Wall.plain.level { x } else { x + 1 }
+        for column in first..x + half_width {
+          put_wall(edit frame, edit signs, column, y, warnings.get((above, below)))
+        }
       }
 
       if below_left != below and row <= window.last.row {
-        wall = warnings.get((below_left, below)) else Wall.plain
-        frame.put(x, y + 1, wall.upright, wall.style)
+        put_wall(
+          edit frame,
+          edit signs,
+          x,
+          y + 1,
+          warnings.get((below_left, below)),
+          is_upright: true,
+        )
       }
     }
   }
@@ -167,14 +204,18 @@ fn draw_spot(edit frame: Frame, window: Window, state: App, side: Side, spot: Sp
 }
 
 // A dashed line runs across the metal, where a wall would be if the plate were cut there.
-fn draw_narrow_necks(edit frame: Frame, window: Window, state: App, side: Side) {
+fn draw_narrow_necks(edit frame: Frame, edit signs: Signs, window: Window, state: App, side: Side) {
   for (here, there) in state.review.overloaded_joins(side) {
     if not window.block().has(here) and not window.block().has(there) { continue }
-    left = min(here.across(), there.across())
+    plate = state.layout().plate_at(side, here) else panic("a join is on a plate")
+    warning = Warning { wall: :narrow_neck, plates: (plate, plate) }
+    (left, y) = (min(here.across(), there.across()), window.y(there.row))
     if here.row == there.row {
-      frame.put(window.x(left + 1), window.y(here.row) + 1, "╎", alarm)
+      put_wall(edit frame, edit signs, window.x(left + 1), y + 1, warning, is_upright: true)
     } else {
-      frame.put(window.x(left) + 1, window.y(there.row), "╌".repeat(half_width - 1), alarm)
+      for x in window.x(left) + 1..window.x(left + 1) {
+        put_wall(edit frame, edit signs, x, y, warning)
+      }
     }
   }
 }
@@ -210,39 +251,145 @@ fn plate_style(state: App, plate: PlateId?) -> Style {
 const upward = [Direction.north_west, Direction.north_east]
 const downward = [Direction.south_west, Direction.south_east]
 
-// Labels each plate in view. A label that has to cover a warning takes on its colors.
-fn draw_voltages(edit frame: Frame, window: Window, state: App, side: Side, warnings: Warnings) {
+// A plate's voltage, on the line of the wall above or below one of its spots.
+data Label { text: Text, spot: Spot, is_below: Bool }
+
+fn Label.left(self, window: Window) -> Int { window.x(@spot.across()) - @text.size / 2 }
+
+fn Label.right(self, window: Window) -> Int { @left(window) + @text.size - 1 }
+
+fn Label.y(self, window: Window) -> Int {
+  window.y(if @is_below { @spot.row + 1 } else { @spot.row })
+}
+
+fn Label.covers_any(self, window: Window, left: Int, right: Int, y: Int) -> Bool {
+  @y(window) == y and @left(window) <= right and left <= @right(window)
+}
+
+// Labels each plate in view. Every label starts in its usual place, which no other wants, and only
+// moves to one that's free. So none is ever crowded out.
+fn draw_voltages(
+  edit frame: Frame,
+  edit signs: Signs,
+  window: Window,
+  state: App,
+  side: Side,
+  warnings: Warnings,
+) {
   var visible = Map<PlateId, List<Spot>>()
   for spot in window.block().spots() {
     if state.layout().plate_at(side, spot) is some(id) { visible.get_or_insert(id, []).push(spot) }
   }
 
-  for id, spots in visible {
-    (spot, is_below) = label_place(state, id, spots)
-    covered = plates_beside(state, side, spot, if is_below { downward } else { upward })
-      .filter_map(other => warnings.get((id, other)))
-      .max_by(wall => Int(wall))
-    style = covered?.style else Style { ..plate_style(state, id), bold: true }
-    label = if state.review.volts(id) is some(volts) { short_volts(volts) } else { "?V" }
-    y = window.y(if is_below { spot.row + 1 } else { spot.row })
-    frame.put(window.x(spot.across()) - label.size / 2, y, label, style)
+  var labels = visible.map((id, spots) => usual_label(state, id, spots))
+  for index, id in visible.keys() {
+    label = clearest_place(labels[index], visible[id], labels, frame, window, signs)
+    labels[index] = label
+    style = label_style(state, id, label, warnings)
+    put_label(edit frame, edit signs, window, label, style, labels)
   }
 }
 
-// A spot, and whether the label goes below it and not above. The best place is between two of the
-// plate's own rows, and the next best is in a wall that no other plate shares.
-fn label_place(state: App, id: PlateId, spots: [Spot]) -> (Spot, Bool) {
+// The best place is between two of the plate's own rows, and the next best is in a wall that no
+// other plate shares.
+fn usual_label(state: App, id: PlateId, spots: [Spot]) -> Label {
+  text = if state.review.volts(id) is some(volts) { short_volts(volts) } else { "?V" }
   inner =
     spots.first_where(spot => plates_beside(state, id.side, spot, upward).all(other => other == id))
-  if inner is some(spot) { return (spot, false) }
+  if inner is some(spot) { return Label { text, spot, is_below: false } }
   for (is_below, directions) in [(false, upward), (true, downward)] {
     free = spots.first_where(
       spot => plates_beside(state, id.side, spot, directions).all(other => other is none)
     )
-    if free is some(spot) { return (spot, is_below) }
+    if free is some(spot) { return Label { text, spot, is_below } }
   }
 
-  (spots[0], false)
+  Label { text, spot: spots[0], is_below: false }
+}
+
+// Moves a label to the place by these spots where it hides the fewest warnings, and touches no
+// other label. In a tie, it stays where it is.
+fn clearest_place(
+  label: Label,
+  spots: [Spot],
+  labels: [Label],
+  frame: Frame,
+  window: Window,
+  signs: Signs,
+) -> Label {
+  if hidden_by(label, window, signs).is_empty() { return label }
+  places = [false, true].flat_map(is_below => spots.map(spot => Label { ..label, spot, is_below }))
+  free = places.filter(place => {
+    (left, right, y) = (place.left(window), place.right(window), place.y(window))
+    y < frame.rows and not labels.any(other => other.covers_any(window, left - 1, right + 1, y))
+  })
+
+  ([label] + free).min_by(place => hidden_by(place, window, signs).size)
+    else panic("it isn't empty")
+}
+
+// Draws a label, and right beside it, the shape of each warning that it hides.
+fn put_label(
+  edit frame: Frame,
+  edit signs: Signs,
+  window: Window,
+  label: Label,
+  style: Style,
+  labels: [Label],
+) {
+  hidden = hidden_by(label, window, signs)
+  frame.put(label.left(window), label.y(window), label.text, style)
+  for x in label.left(window)..=label.right(window) { _ = signs.swap_remove((x, label.y(window))) }
+  for (column, warning) in hidden {
+    room = places_beside(label, window, column).first_where(((x, y)) => {
+      x < frame.columns
+        and not (signs.get((x, y)) is some(other) and other.wall != warning.wall)
+        and not labels.any(each => each.covers_any(window, x, x, y))
+    })
+
+    if room is some((x, y)) { put_wall(edit frame, edit signs, x, y, warning) }
+  }
+}
+
+// The warnings that a label covers, each with a column where it does, unless they still show as
+// their line leaves the label. A line may skip one column there, to turn a corner.
+fn hidden_by(label: Label, window: Window, signs: Signs) -> List<(Int, Warning)> {
+  var covered = List<(Int, Warning)>(), showing = List<Warning>()
+  for y in label.y(window) - 1..=label.y(window) + 1 {
+    for x in label.left(window) - 2..=label.right(window) + 2 {
+      warning = signs.get((x, y)) else continue
+      if label.covers_any(window, x, x, y) {
+        covered.push((x, warning))
+      } else {
+        showing.push(warning)
+      }
+    }
+  }
+
+  covered.dedup_by(((_, warning)) => warning)
+  covered.filter(((_, warning)) => not showing.has(warning))
+}
+
+// Where a sign that's hidden at column `x` can go: at the label's nearer end, or else its other.
+// Each end may have the next label's sign, so the last resort is either side of the spot's pole.
+fn places_beside(label: Label, window: Window, x: Int) -> [(Int, Int); 4] {
+  (before, after, y) = (label.left(window) - 1, label.right(window) + 1, label.y(window))
+  (middle, pole_y) = (window.x(label.spot.across()), window.y(label.spot.row) + 1)
+  (near, far) = if x < middle { (before, after) } else { (after, before) }
+  [(near, y), (far, y), (middle - 1, pole_y), (middle + 1, pole_y)]
+}
+
+// A label in a wall that's a warning takes on its colors.
+fn label_style(state: App, id: PlateId, label: Label, warnings: Warnings) -> Style {
+  covered = plates_beside(
+    state,
+    id.side,
+    label.spot,
+    if label.is_below { downward } else { upward },
+  )
+    .filter_map(other => warnings.get((id, other))?.wall)
+    .max_by(wall => Int(wall))
+  covered?.style else Style { ..plate_style(state, id), bold: true }
 }
 
 fn plates_beside(state: App, side: Side, spot: Spot, directions: [Direction]) -> List<PlateId?> {

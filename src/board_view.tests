@@ -12,8 +12,12 @@ data Board { window: Window, lines: List<List<Char>> }
 fn Board.of(state: App, side: Side, size: (Int, Int) = (60, 20)) -> Board {
   var frame = Frame.new(size)
   draw(edit frame, state, side)
-  lines = frame.runs().map(runs => runs.map(run => run.text).join("").pad_end(size.0).char_list())
-  Board { window: Window.around(state.cursor, state.layout().extent(), frame), lines }
+  Board.read(frame, Window.around(state.cursor, state.layout().extent(), frame))
+}
+
+fn Board.read(frame: Frame, window: Window) -> Board {
+  lines = frame.runs().map(runs => runs.map(run => run.text).join(""))
+  Board { window, lines: lines.map(line => line.pad_end(frame.columns).char_list()) }
 }
 
 fn Board.line(self, y: Int) -> Text { @lines[y].map(each => "{each}").join("").trim() }
@@ -192,5 +196,32 @@ test "on a pack of any shape, each plate in view has its label, and each warning
 
     expect_every_label_and_warning(drawn, spots[rng.below(spots.size)], size)
     expect_every_label_and_warning(drawn, spots[0], (80, 24))
+  }
+}
+
+// No real pack is this crowded: every spot is a plate with a wide label, and every wall a warning.
+test "with no room to move a label, each shape that it covers is right beside it" (seed: u64) {
+  plates = "abcde/fghij/klmno/pqrst"
+  var drawn = sketch("+++++/".repeat(4), plates, plates)
+  drawn.set_design(Design { cell_volts: 3.65 })
+  state = App.new(drawn, "pack")
+
+  var rng = random.new(seed), warnings = Map<(PlateId?, PlateId?), Warning>()
+  for gap in state.review.clearances.filter(gap => gap.pair.first.side is :top) {
+    (first, second) = (gap.pair.first, gap.pair.second)
+    warning = Warning { wall: Wall.all[1 + rng.below(3)], plates: (first, second) }
+    warnings[(first, second)] = warning
+    warnings[(second, first)] = warning
+  }
+
+  var frame = Frame.new((40, 10)), signs = Map<(Int, Int), Warning>()
+  window = Window.around(state.cursor, drawn.extent(), frame)
+  draw_walls(edit frame, edit signs, window, state, :top, warnings)
+  draw_voltages(edit frame, edit signs, window, state, :top, warnings)
+  board = Board.read(frame, window)
+  board.expect_every_label(state, :top)
+  for _, warning in warnings {
+    sides = shared_sides(drawn, warning.plates.0, warning.plates.1)
+    board.expect_sign(sides, warning.wall.level + warning.wall.upright)
   }
 }
