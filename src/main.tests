@@ -655,6 +655,19 @@ test "a failing drawing's cutting files don't stay beside a later PASS" with sce
   })
 }
 
+test "a plain export says that it removed the cutting files, and the next doesn't" with scenarios {
+  scenarios.run(main, autostart: false, () => {
+    write_file("module.json", layout_file.encode(example_as_it_comes()))
+    expect run_command("module.json --export --cut").exit_code == 1
+    for ending in ["; old cutting files removed", ""] {
+      plain = run_command("module.json --export")
+      expect plain.stdout == "FAIL: exported both faces and ./module-report.txt{ending}\n"
+      expect plain.exit_code == 1
+        and files_on_disk().keys().count(name => name.contains("module-")) == 3
+    }
+  })
+}
+
 test "a cutting file that can't be removed stops the export, and leaves no old part"
     with scenarios {
   scenarios.run(main, autostart: false, () => {
