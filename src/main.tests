@@ -668,6 +668,46 @@ test "a plain export says that it removed the cutting files, and the next doesn'
   })
 }
 
+test "whatever was in the folder, an export mentions a removal just if a file has gone"
+    with scenarios {
+  scenarios.run(main, autostart: false, () => {
+    write_file("pack.json", layout_file.encode(row_of(2)))
+    write_file("out/other-top-cut.svg", "another layout's")
+    for part in parts_with_cut {
+      if each(false, true) { write_file("out/pack-{part}", "old") }
+    }
+
+    before = names_in("out")
+    (cut, extra) = each(("", ""), ("--cut", ", with cutting files"))
+    shown = if each(false, true) {
+      editor = start("pack.json --out out {cut}")
+      press(editor, "o", "exported")
+      screen(editor)
+    } else {
+      run_command("{export_command} {cut}").stdout
+    }
+
+    ending = if before.all(name => names_in("out").has(name)) {
+      ""
+    } else {
+      "; old cutting files removed"
+    }
+
+    expect shown.trim().lines().last()
+      == "PASS: exported both faces and out/pack-report.txt{extra}{ending}"
+  })
+}
+
+test "of two plain exports at once, just one says that it removed the cutting files"
+    with scenarios {
+  scenarios.run(main, autostart: false, () => {
+    write_file("pack.json", layout_file.encode(row_of(2)))
+    expect run_command("{export_command} --cut").exit_code == 0
+    messages = simulate(only: [], () => tasks.map([1, 2], _ => run_command(export_command).stdout))
+    expect messages.count(message => message.contains("removed")) == 1
+  })
+}
+
 test "a cutting file that can't be removed stops the export, and leaves no old part"
     with scenarios {
   scenarios.run(main, autostart: false, () => {
