@@ -1,8 +1,5 @@
 # Notes
 
-## Open question
-- Should an export without `--cut` remove the last export's cutting files? The ticket only says that it writes none. For now it removes them, since old outlines beside a new PASS could be cut by mistake. The cost is that a file of your own called NAME-top-cut.svg or NAME-bottom-cut.svg, in the export folder, goes too.
-
 ## Rules that must always hold
 1. A drawing with a short, a reversed cell or an unconnected cell never passes.
 2. A drawing only passes if it makes one chain, in which every parallel group has exactly the intended number of cells.

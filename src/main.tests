@@ -724,6 +724,14 @@ test "a cutting file that can't be removed stops the export, and leaves no old p
   })
 }
 
+test "a cutting file that can't be looked at doesn't leave an old PASS" with scenarios {
+  scenarios.run(main, autostart: false, () => {
+    _ = spoil_an_exported_pack()
+    scenarios.main_host().edit_disk((edit disk) => disk.denied = ["out/pack-top-cut.svg"])
+    expect run_command(export_command).exit_code == 2 and names_in("out") == []
+  })
+}
+
 fn parts_in(folder: Str) -> List<Text> {
   parts_with_cut.filter_map(part => read_file("{folder}/pack-{part}"))
 }

@@ -156,13 +156,22 @@ pub fn Workspace.export(self, found: Review) -> Text fails Failure {
   }
 
   claim if not @wants_cutting_files { drawing.cutting_svg never called }
-  claim never uses files except [io.make_folders, io.lock, io.remove, io.save]
+  claim never uses files except [io.make_folders, io.lock, io.exists, io.remove, io.save]
 
   [top, bottom, top_cut, bottom_cut, connections] = @parts()
+  var drops_cutting_files = false
   {
     io.make_folders(@folder)
     _turn = io.lock("{@folder}/", time_to_get_turn)
-    remove_all([connections, top_cut, bottom_cut, top, bottom])
+    old_files = [connections, top_cut, bottom_cut, top, bottom]
+    if not @wants_cutting_files {
+      drops_cutting_files = (io.exists(top_cut) or io.exists(bottom_cut)) catch unseen {
+        remove_all(old_files)  // They may say PASS.
+        fail unseen
+      }
+    }
+
+    remove_all(old_files)
     io.save(top, drawing.svg(found, :top, @name))
     io.save(bottom, drawing.svg(found, :bottom, @name))
     if @wants_cutting_files {
@@ -175,7 +184,14 @@ pub fn Workspace.export(self, found: Review) -> Text fails Failure {
     fail Failure { message: "Not exported: {e}" }
   }
 
-  extra = if @wants_cutting_files { ", with cutting files" } else { "" }
+  extra = if @wants_cutting_files {
+    ", with cutting files"
+  } else if drops_cutting_files {
+    "; old cutting files removed"
+  } else {
+    ""
+  }
+
   "{found.verdict()}: exported both faces and {connections.display()}{extra}"
 }
 
