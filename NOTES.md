@@ -46,6 +46,5 @@
 - An export that can't start leaves the last one alone. Only its exit code and message say that those files are old.
 - If the `--spacing` file has one of the five names that this layout's export can write, in any folder, the program says to rename it, exits with 2 and touches no file, with or without `--export` or `--cut`. The name is compared exactly as it's given, so a link of another name isn't caught.
 - Links out of the current folder are refused, and the program gets no wider access. A layout, table or export folder that's elsewhere has to be named by its real path.
-- There's no autosave, so unsaved changes are lost in a power cut, at `kill -9`, or at a signal while the terminal is frozen and stays open.
 - After a save fails, the drawing counts as unsaved until one succeeds, even if the edits are undone.
-- After Ctrl-C or a signal, unsaved changes go to NAME-unsaved-N.json, in the export folder, or in ~/layout_board-unsaved if that fails. So does a save, if someone else has changed the file. After a signal, keys that are still waiting are dropped.
+- After Ctrl-C or one of the four signals that README.md names, unsaved changes go to NAME-unsaved-N.json, in the export folder, or in ~/layout_board-unsaved if that fails. So does a save, if someone else has changed the file. After a signal, keys that are still waiting are dropped.
