@@ -37,7 +37,7 @@
 - Current is judged even if the chain has the wrong number of groups, or there are unconnected cells or stray plates. A cell with a bare end is in no group, and carries nothing. A plate outside the chain has no neck, and a lug on it is a problem.
 - Problems of current are listed as terminals with no lug, then plates with a stray lug, each in the order of their names, and then necks, most loaded first. For a terminal with no lug, `n` goes to its first spot.
 - A needed width is worked out from the exact current, and not from the rounded one that's shown.
-- A label only moves if a wall or dashed line that it covers wouldn't show where it leaves the label. A shape that's put beside a label goes at the nearer end, or else the other. If both have other shapes, it goes next to the pole of the label's spot.
+- A label only moves if a wall or dashed line that it covers wouldn't show where it leaves the label. It never moves to lie wholly along the top of another plate. A shape that's put beside a label goes at the nearer end, or else the other. If both have other shapes, it goes next to the pole of the label's spot.
 - The screen shows the bottom face as if seen through from above. Its export is seen from below, and so is mirrored.
 - A failing drawing can be exported, and every file says FAIL.
 - An export replaces the last one of that name, including its cutting files, even if it writes none itself.

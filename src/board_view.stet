@@ -283,8 +283,12 @@ fn draw_voltages(
 
   var labels = visible.map((id, spots) => usual_label(state, id, spots))
   for index, id in visible.keys() {
-    label = clearest_place(labels[index], visible[id], labels, frame, window, signs)
-    labels[index] = label
+    if not hidden_by(labels[index], window, signs).is_empty() {
+      places = places_for(labels[index], state, id, visible[id])
+      labels[index] = clearest_place(labels[index], places, labels, frame, window, signs)
+    }
+
+    label = labels[index]
     style = label_style(state, id, label, warnings)
     put_label(edit frame, edit signs, window, label, style, labels)
   }
@@ -307,18 +311,28 @@ fn usual_label(state: App, id: PlateId, spots: [Spot]) -> Label {
   Label { text, spot: spots[0], is_below: false }
 }
 
-// Moves a label to the place by these spots where it hides the fewest warnings, and touches no
-// other label. In a tie, it stays where it is.
+// The label above and below each of its plate's spots. It can't go wholly along the top of another
+// plate, where it would be read as that one's.
+fn places_for(label: Label, state: App, id: PlateId, spots: [Spot]) -> List<Label> {
+  below = spots.filter(spot => {
+    under = plates_beside(state, id.side, spot, downward)
+    under[0] != under[1] or under[0] is none or under[0] == id
+  })
+
+  spots.map(spot => Label { ..label, spot, is_below: false })
+    + below.map(spot => Label { ..label, spot, is_below: true })
+}
+
+// Moves a label to the place where it hides the fewest warnings, and touches no other label. In a
+// tie, it stays where it is.
 fn clearest_place(
   label: Label,
-  spots: [Spot],
+  places: [Label],
   labels: [Label],
   frame: Frame,
   window: Window,
   signs: Signs,
 ) -> Label {
-  if hidden_by(label, window, signs).is_empty() { return label }
-  places = [false, true].flat_map(is_below => spots.map(spot => Label { ..label, spot, is_below }))
   free = places.filter(place => {
     (left, right, y) = (place.left(window), place.right(window), place.y(window))
     y < frame.rows and not labels.any(other => other.covers_any(window, left - 1, right + 1, y))

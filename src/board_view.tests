@@ -110,6 +110,23 @@ fn Board.expect_every_label(self, state: App, side: Side) {
   }
 }
 
+// A label that lies wholly along the top of one plate is read as that plate's voltage.
+fn Board.expect_no_misleading_label(self, state: App, side: Side) {
+  for label in @labels() {
+    under = [label.left, label.right].map(x => {
+      spot = try @window.block().spots().first_where(spot => {
+        @window.y(spot.row) == label.y and (@window.x(spot.across()) - x).abs() < half_width
+      })
+
+      state.layout().plate_at(side, spot)
+    })
+
+    if under[0] is some(id) and under[1] == id {
+      expect label.text == short_volts(state.review.volts(id) else panic("it's in the chain"))
+    }
+  }
+}
+
 // The characters of the side that two spots share.
 fn Board.between(self, here: Spot, there: Spot) -> List<(Int, Int)> {
   x = (@window.x(here.across()) + @window.x(there.across())).floor_div(2)
@@ -151,6 +168,7 @@ fn expect_every_label_and_warning(drawn: Layout, cursor: Spot, size: (Int, Int))
   for side in Side.all {
     board = Board.of(state, side, size)
     board.expect_every_label(state, side)
+    board.expect_no_misleading_label(state, side)
     for gap in state.review.clearances.filter(gap => gap.pair.first.side == side) {
       sides = shared_sides(drawn, gap.pair.first, gap.pair.second)
       if gap.is_violation() {
