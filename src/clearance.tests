@@ -1,8 +1,7 @@
 import ./design { Design }
 import ./layout { PlateId }
-import ./layout_file
 import ./review { Review }
-import ./sketch { folded_pack, row_of, sketch }
+import ./sketch { example_as_it_comes, folded_pack, row_of, sketch }
 import ./spacing_table { SpacingTable }
 
 fn findings(take drawn: Layout, rules: Str) -> List<Text> {
@@ -76,10 +75,8 @@ test "a face is held to the table once there's a single chain, whatever else is 
   expect not findings(drawn, "60, 1").any(each => each.starts_with("Spacing"))
 }
 
-const example: [u8] = embed "../examples/module.json"
-
 test "a face's lowest and highest plates are listed only once if they're neighbors" {
-  expect findings(layout_file.decode(example), "15, 0.5; 30, 1") == [
+  expect findings(example_as_it_comes(), "15, 0.5; 30, 1") == [
     "Spacing: B1 to B5 is 1 mm at 43.2 V, which is above the table's last row",
     "Spacing: T1 to T4 is 1 mm at 36 V, which is above the table's last row",
     "Spacing: B2 to B5 is 1 mm at 36 V, which is above the table's last row",

@@ -3,6 +3,7 @@
 import ./design { Design, Duty, Millimeters, PeakCurrent, Pitch }
 import ./grid { Block, Spot }
 import ./layout { Layout, Orientation, Side }
+import ./layout_file
 import ./spacing_table { Gap, SpacingTable }
 
 fn marks(picture: Str) -> Map<Char, List<Spot>> {
@@ -42,17 +43,10 @@ pub fn folded_pack() -> Layout {
 
 pub fn at(name: Str) -> Spot { Spot.parse(name) else panic("{name} isn't a spot") }
 
-// examples/module.json, which fails because its terminals are too close.
-pub fn example_as_it_comes() -> Layout {
-  var drawn = sketch(
-    "+-+-+-/".repeat(3) + "-+-+-+/".repeat(3),
-    "aabbcc/".repeat(3) + "ddeeff/".repeat(3),
-    "abbccd/".repeat(3) + "effggd/".repeat(3),
-  )
-  drawn.set_design(Design { series: 12, parallel: 3 })
-  drawn.set_spacing(SpacingTable.parse("15, 0.5; 40, 1; 60, 1.5; 150, 2.5; 500, 4"))
-  drawn
-}
+pub const example_file: [u8] = embed "../examples/module.json"
+
+// The example fails, because its terminals are too close.
+pub fn example_as_it_comes() -> Layout { layout_file.decode(example_file) }
 
 // The example, with B1 cut back so that it passes.
 pub fn example_module() -> Layout {
