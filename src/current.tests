@@ -1,17 +1,9 @@
 import ./design { Design }
 import ./layout_file
-import ./review { Review }
-import ./sketch { at, bolted_module, example_module, rated, sketch }
-
-// Each problem. There are none just when the drawing passes.
-fn problems_of(drawn: Layout) -> List<Text> {
-  found = Review.of(Frozen.of(drawn))
-  expect found.passes == found.problems.is_empty()
-  found.problems.map(each => "{each}")
-}
+import ./sketch { at, bolted_module, example_module, problems_of, rated, review_of, sketch }
 
 fn necks_of(drawn: Layout) -> List<Text> {
-  findings = Review.of(Frozen.of(drawn)).current else panic("current isn't judged")
+  findings = review_of(drawn).current else panic("current isn't judged")
   findings.necks.map(neck => "{neck.plate}: {neck}, at {grid.names(neck.spots())}")
 }
 

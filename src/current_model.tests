@@ -5,7 +5,7 @@ import ./design { Design, Duty, Millimeters, PeakCurrent, Pitch }
 import ./grid { Block, Spot }
 import ./layout { Layout, PlateId, Side }
 import ./review { Review }
-import ./sketch { at }
+import ./sketch { at, review_of }
 import ./spacing_table { SpacingTable }
 
 // Their centers are one pitch apart.

@@ -1,10 +1,10 @@
 import math { pi }
 import ./cutter { Bounds, Cut, CuttingFile, Picture, Piece, is_about, rounding }
 import ./design { Design, Millimeters }
-import ./sketch { Doodle, bolted_module, example_module, folded_pack, good_pack, sketch }
+import ./sketch { Doodle, bolted_module, example_module, folded_pack, good_pack, review_of, sketch }
 import ./spacing_table { SpacingTable }
 
-fn picture(drawn: Layout, side: Side) -> Text { svg(Review.of(Frozen.of(drawn)), side, "a<b") }
+fn picture(drawn: Layout, side: Side) -> Text { svg(review_of(drawn), side, "a<b") }
 
 // The text between the tags of each label, from left to right.
 fn labels(source: Str, wanted: fn(Str) -> Bool) -> List<Text> {
@@ -68,7 +68,7 @@ test "a neck is marked on its own face, and only if it fails" {
 // The rest of this file measures the pictures and cutting files, since plates are cut from them.
 
 fn cutting_file(drawn: Layout, side: Side) -> CuttingFile {
-  CuttingFile.read(cutting_svg(Review.of(Frozen.of(drawn)), side))
+  CuttingFile.read(cutting_svg(review_of(drawn), side))
 }
 
 // A picture, with where the grid lies on it. `origin` is worked out from the cells that it shows.
@@ -277,7 +277,7 @@ fn Measured.check_necks(self, found: Review) {
 }
 
 fn measure_both_faces(drawn: Layout) {
-  found = Review.of(Frozen.of(drawn))
+  found = review_of(drawn)
   for side in Side.all {
     sheet = Measured.of(drawn, side)
     sheet.check_cells(drawn)

@@ -10,7 +10,8 @@ import ./drawing
 import ./grid { Spot }
 import ./report
 import ./sketch {
-  Doodle, at, bolted_module, example_as_it_comes, example_module, good_pack, rated, row_of, sketch,
+  Doodle, at, bolted_module, example_as_it_comes, example_module, good_pack, rated, review_of,
+  row_of, sketch,
 }
 
 fn screen(program: HostProcess) -> Text {
@@ -368,7 +369,7 @@ fn spoil_an_exported_pack() -> List<Text> {
 
   drawn.flip_cells([Spot { row: 1, column: 1 }])
   write_file("pack.json", layout_file.encode(drawn))
-  found = Review.of(Frozen.of(drawn))
+  found = review_of(drawn)
   [
     drawing.svg(found, :top, "pack"),
     drawing.svg(found, :bottom, "pack"),
@@ -555,7 +556,7 @@ test "every file of any export has the drawing's verdict and cell count" (doodle
   scenarios.run(main, autostart: false, () => {
     drawn = doodle.layout()
     expect_verdict_and_count_in_every_file(row_of(drawn.cells.size + 1), true)
-    expect_verdict_and_count_in_every_file(drawn, Review.of(Frozen.of(drawn)).passes)
+    expect_verdict_and_count_in_every_file(drawn, review_of(drawn).passes)
   })
 }
 

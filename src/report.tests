@@ -1,13 +1,13 @@
 import ./design { Design }
 import ./grid { Spot }
 import ./layout { Layout }
-import ./sketch { Doodle, at, bolted_module, example_module, rated, sketch }
+import ./sketch { Doodle, at, bolted_module, example_module, rated, review_of, sketch }
 import ./spacing_table { SpacingTable }
 
 fn report_on(take drawn: Layout, rules: Str = "15, 1") -> Text {
   drawn.set_design(Design { series: 2, parallel: 2 })
   drawn.set_spacing(SpacingTable.parse(rules))
-  write(Review.of(Frozen.of(drawn)), "pack")
+  write(review_of(drawn), "pack")
 }
 
 test "the report on a good pack" {
@@ -106,7 +106,7 @@ test "each plate's lugs are listed" {
 test "the report gives both settings, and every plate's neck with its place" {
   var drawn = rated(example_module(), 60)
   drawn.set_lugs(:bottom, [at("r4c1"), at("r5c1"), at("r6c1")], true)
-  text = write(Review.of(Frozen.of(drawn)), "pack")
+  text = write(review_of(drawn), "pack")
   expect text.contains("\nPeak current 60 A, plate rating 5 A/mm\n")
   expect not text.contains("not checked") and not text.contains("judged")
   expect text.contains(
@@ -123,7 +123,7 @@ test "the report gives both settings, and every plate's neck with its place" {
 test "the report says when current isn't judged, and gives no neck" {
   var drawn = bolted_module(60)
   if each(true, false) { drawn.flip_cells([at("r1c1")]) } else { drawn.remove_cells([at("r1c1")]) }
-  text = write(Review.of(Frozen.of(drawn)), "pack")
+  text = write(review_of(drawn), "pack")
   expect text.contains("Peak current 60 A, plate rating 5 A/mm. Current not judged\n")
   expect text.contains("Necks: current isn't judged until") and not text.contains(" A through ")
 }
@@ -132,7 +132,7 @@ test "any report lists every plate, and each cell between the plates that it joi
   doodle: Doodle,
 ) {
   drawn = doodle.layout()
-  found = Review.of(Frozen.of(drawn))
+  found = review_of(drawn)
   text = write(found, "pack")
 
   plates = drawn.plate_ids().map(id => {

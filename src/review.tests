@@ -2,7 +2,7 @@
 import ./design { CellVolts, Design }
 import ./grid { Spot }
 import ./layout { Orientation, Side }
-import ./sketch { chain_along, good_pack, sketch, winding }
+import ./sketch { chain_along, good_pack, review_of, sketch, winding }
 import ./spacing_table { SpacingTable }
 
 // The plates under a cell's negative and positive ends.
@@ -75,7 +75,7 @@ fn model_passes(drawn: Layout) -> Bool {
 
 // Returns whether the drawing passes.
 fn compare_with_model(drawn: Layout) -> Bool {
-  found = Review.of(Frozen.of(drawn))
+  found = review_of(drawn)
   cells = connected_cells(drawn)
   kinds = found.problems.map(each => each.kind)
   expect found.passes == model_passes(drawn) and found.passes == kinds.is_empty()

@@ -4,6 +4,7 @@ import ./design { Design, Duty, Millimeters, PeakCurrent, Pitch }
 import ./grid { Block, Spot }
 import ./layout { Layout, Orientation, Side }
 import ./layout_file
+import ./review { Review }
 import ./spacing_table { Gap, SpacingTable }
 
 fn marks(picture: Str) -> Map<Char, List<Spot>> {
@@ -95,6 +96,15 @@ pub fn winding(steps: [grid.Direction]) -> List<Spot> {
 
 pub fn row_of(count: Int) -> Layout {
   chain_along(List.filled_by(count, index => Spot { row: 1, column: index + 1 }), :upright)
+}
+
+pub fn review_of(drawn: Layout) -> Review { Review.of(Frozen.of(drawn)) }
+
+// Each problem. There are none just when the drawing passes.
+pub fn problems_of(drawn: Layout) -> List<Text> {
+  found = review_of(drawn)
+  expect found.passes == found.problems.is_empty()
+  found.problems.map(each => "{each}")
 }
 
 // The cells between this one's two plates face both ways, and are more than a group should have.

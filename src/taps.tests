@@ -1,8 +1,7 @@
-import ./review { Review }
-import ./sketch { good_pack, sketch }
+import ./sketch { good_pack, review_of, sketch }
 
 fn taps_of(drawn: Layout) -> Text {
-  Review.of(Frozen.of(drawn)).taps.map(tap => "{tap.name()} {tap.plate} {tap.spot}").join(", ")
+  review_of(drawn).taps.map(tap => "{tap.name()} {tap.plate} {tap.spot}").join(", ")
 }
 
 test "each plate of the chain gets a tap, numbered from the negative terminal" {
@@ -56,7 +55,7 @@ test "wherever a module is drawn, no tap could have a shorter lead to its edge" 
 ) {
   drawn = column_pack(series, parallel, above, left)
   (first, last) = (above + 1, above + series * parallel)
-  placed = Review.of(Frozen.of(drawn)).taps
+  placed = review_of(drawn).taps
   expect placed.size == series + 1
   for tap in placed {
     lead = min(tap.spot.row - first, last - tap.spot.row)
