@@ -1,10 +1,7 @@
-import ./grid { Block, Direction }
+import ./grid { Direction }
+import ./sketch { Patch, Place }
 
-type Near = Int where 1 <= it <= 4
-data Point { row: Near, column: Near }
-type Step = lay(Point, Point) | erase(Point, Point) | extend(Point, Direction)
-
-fn Point.spot(self) -> Spot { Spot { row: @row, column: @column } }
+type Step = lay(Patch<4>) | erase(Patch<4>) | extend(Place<4>, Direction)
 
 fn in_first_row(columns: [grid.Coordinate]) -> List<Spot> {
   columns.map(column => Spot { row: 1, column })
@@ -66,9 +63,8 @@ test "after any edits, each plate is one piece and each spot has one plate" (ste
   var face = Face.new()
   for step in steps.first_items(30) {
     match step {
-      :lay(a, b) =>
-        face.lay(Plate { spots: Block { from: a.spot(), to: b.spot() }.spots(), setback: 0.5 })
-      :erase(a, b) => face.erase(Block { from: a.spot(), to: b.spot() }.spots())
+      :lay(patch) => face.lay(Plate { spots: patch.spots(), setback: 0.5 })
+      :erase(patch) => face.erase(patch.spots())
       :extend(a, way) => if a.spot().neighbor(way) is some(next) { face.extend(a.spot(), next) }
     }
 
@@ -160,17 +156,17 @@ fn Model.plates(self) -> List<Plate> {
   })
 }
 
-type Edit = draw(Step) | toggle_tap(Point) | trim(Point, Setback) | set_lugs(Point, Point, Bool)
+type Edit = draw(Step) | toggle_tap(Place<4>) | trim(Place<4>, Setback) | set_lugs(Patch<4>, Bool)
 
 fn apply_to_both(edit face: Face, edit model: Model, change: Edit) {
   match change {
-    :draw(:lay(a, b)) => {
-      spots = Block { from: a.spot(), to: b.spot() }.spots()
+    :draw(:lay(patch)) => {
+      spots = patch.spots()
       face.lay(Plate { spots, setback: 0.5 })
       for spot in spots { model.metal[spot] = Metal { sheet: new_sheet, setback: 0.5 } }
     }
-    :draw(:erase(a, b)) => {
-      spots = Block { from: a.spot(), to: b.spot() }.spots()
+    :draw(:erase(patch)) => {
+      spots = patch.spots()
       face.erase(spots)
       model.metal.retain((spot, _) => not spots.has(spot))
     }
@@ -188,11 +184,11 @@ fn apply_to_both(edit face: Face, edit model: Model, change: Edit) {
       if face.owner(a.spot()) is some(index) { face.set_setback(index, setback) }
       for spot in model.piece_at(a.spot()) { model.metal[spot].setback = setback }
     }
-    :set_lugs(a, b, is_on) => {
-      block = Block { from: a.spot(), to: b.spot() }
-      face.set_lugs(block.spots(), is_on)
+    :set_lugs(patch, is_on) => {
+      spots = patch.spots()
+      face.set_lugs(spots, is_on)
       for spot, edit metal in model.metal {
-        if block.has(spot) { metal.has_lug = is_on }
+        if spots.has(spot) { metal.has_lug = is_on }
       }
     }
   }
@@ -207,9 +203,9 @@ test "any edits leave the plates, setbacks, taps and lugs that the model has" (
 
   // Each column starts as a plate with a lug, and two have taps, so that a short run can join them.
   for column in 1..=4 {
-    (top, bottom) = (Point { row: 1, column }, Point { row: 4, column })
-    apply_to_both(edit face, edit model, :draw(:lay(top, bottom)))
-    apply_to_both(edit face, edit model, :set_lugs(top, top, true))
+    (top, bottom) = (Place<4> { row: 1, column }, Place<4> { row: 4, column })
+    apply_to_both(edit face, edit model, :draw(:lay(Patch { from: top, to: bottom })))
+    apply_to_both(edit face, edit model, :set_lugs(Patch { from: top, to: top }, true))
     if column <= 2 { apply_to_both(edit face, edit model, :toggle_tap(bottom)) }
   }
 

@@ -1,7 +1,7 @@
 import ./design { Count, Design }
 import ./grid { Direction }
 import ./layout { Side }
-import ./sketch { Doodle, at, example_as_it_comes, good_pack, is_in_overfull_short, sketch }
+import ./sketch { Doodle, Place, at, example_as_it_comes, good_pack, is_in_overfull_short, sketch }
 
 fn problems_in(take drawn: Layout, series: Count = 4, parallel: Count = 3) -> List<Text> {
   drawn.set_design(Design { series, parallel })
@@ -51,13 +51,12 @@ fn listed_as_reversed(drawn: Layout) -> List<Spot> {
     .flat_map(each => each.spots)
 }
 
-type OneToSix = Int where 1 <= it <= 6
-data Stroke { side: Side, row: OneToSix, column: OneToSix, way: Direction }
+data Stroke { side: Side, from: Place<6>, way: Direction }
 
 test "whatever plates the pen joins, no good cell is called reversed" (strokes: [Stroke; 10]) {
   var drawn = example_as_it_comes()
   for stroke in strokes {
-    from = Spot { row: stroke.row, column: stroke.column }
+    from = stroke.from.spot()
     drawn.extend_plate(stroke.side, from, from.neighbor(stroke.way) else continue)
     expect listed_as_reversed(drawn) == []
   }

@@ -1,5 +1,4 @@
-import ./grid { Block }
-import ./sketch { Doodle, sketch }
+import ./sketch { Doodle, Patch, sketch }
 
 const small_file = """
   \{
@@ -82,22 +81,12 @@ test "a cell beyond the grid is refused" {
   expect decode(small_file.replace("+.-", "+".repeat(1000))) fails Invalid { .. }
 }
 
-type Near = Int where 1 <= it <= 5
-data Patch { top: Near, left: Near, bottom: Near, right: Near }
-
 type Step =
-  | cells(Patch, Orientation)
-  | plate(Patch, Side)
-  | erase(Patch, Side)
-  | tap(Patch, Side)
-  | lugs(Patch, Side, Bool)
-
-fn Patch.spots(self) -> List<Spot> {
-  Block {
-    from: Spot { row: @top, column: @left },
-    to: Spot { row: @bottom, column: @right },
-  }.spots()
-}
+  | cells(Patch<5>, Orientation)
+  | plate(Patch<5>, Side)
+  | erase(Patch<5>, Side)
+  | tap(Patch<5>, Side)
+  | lugs(Patch<5>, Side, Bool)
 
 test "any drawing comes back the same" (chosen: Design, rules: SpacingTable, steps: List<Step>) {
   var drawn = Layout.new()

@@ -1,7 +1,7 @@
 import math { pi }
 import ./design { Design }
 import ./grid { Block }
-import ./sketch { sketch }
+import ./sketch { Patch, sketch }
 import ./spacing_table
 
 fn gaps(drawn: Layout, reach: Millimeters = 22) -> List<Text> {
@@ -93,20 +93,12 @@ test "two tiles are found and measured at every offset" {
   }
 }
 
-type Near = Int where 1 <= it <= 6
-data Patch { top: Near, left: Near, bottom: Near, right: Near }
-
-test "plates of any shape are found and measured" (patches: List<Patch>, reach: spacing_table.Gap) {
+test "plates of any shape are found and measured" (
+  patches: List<Patch<6>>,
+  reach: spacing_table.Gap,
+) {
   var drawn = Layout.new()
-  for patch in patches.first_items(6) {
-    block = Block {
-      from: Spot { row: patch.top, column: patch.left },
-      to: Spot { row: patch.bottom, column: patch.right },
-    }
-
-    drawn.lay_plate(:top, block.spots())
-  }
-
+  for patch in patches.first_items(6) { drawn.lay_plate(:top, patch.spots()) }
   compare_with_model(drawn, reach)
 }
 

@@ -1,8 +1,7 @@
 import ./design { Millimeters }
-import ./grid { Block }
 import ./layout { Layout }
 import ./neighbors
-import ./sketch { sketch }
+import ./sketch { Patch, sketch }
 
 fn rims_of(picture: Str) -> List<List<Corner>> { rims(sketch("", picture, "").top.plates[0], 22.0) }
 
@@ -24,21 +23,17 @@ test "inner corners are rounded, and a hole has a rim of its own" {
   expect rims_of(".aa/a.a/.aa").map(rim => rim.size).sorted() == [6, 18]
 }
 
-type Near = Int where 1 <= it <= 5
 type Quarters = Int where 1 <= it <= 22
-data Patch { top: Near, left: Near, bottom: Near, right: Near, setback: Quarters }
 
-test "drawn plates are never closer than the gap that was judged" (patches: List<Patch>) {
+test "drawn plates are never closer than the gap that was judged" (
+  plates: List<(Patch<5>, Quarters)>,
+) {
   var drawn = Layout.new()
-  for patch in patches.first_items(5) {
-    from = Spot { row: patch.top, column: patch.left }
-    drawn.lay_plate(
-      :top,
-      Block { from, to: Spot { row: patch.bottom, column: patch.right } }.spots(),
-    )
+  for (patch, setback) in plates.first_items(5) {
+    drawn.lay_plate(:top, patch.spots())
     drawn.set_setback(
-      drawn.plate_at(:top, from) else panic("it was just laid"),
-      Millimeters.units(25 * patch.setback),
+      drawn.plate_at(:top, patch.from.spot()) else panic("it was just laid"),
+      Millimeters.units(25 * setback),
     )
   }
 

@@ -2,7 +2,7 @@
 import ./design { CellVolts, Design }
 import ./grid { Spot }
 import ./layout { Orientation, Side }
-import ./sketch { chain_along, good_pack, review_of, sketch, winding }
+import ./sketch { Place, chain_along, good_pack, review_of, sketch, winding }
 import ./spacing_table { SpacingTable }
 
 // The plates under a cell's negative and positive ends.
@@ -111,31 +111,26 @@ test "every small drawing is judged as the model judges it" {
   expect passed > 20
 }
 
-type Near = Int where 1 <= it <= 5
-data Point { row: Near, column: Near }
-
 type Slip =
-  | flip(Point)
-  | remove(Point)
-  | place(Point)
-  | erase(Side, Point)
-  | lay(Side, Point)
-  | smear(Side, Point, grid.Direction)
-
-fn Point.spots(self) -> List<Spot> { [Spot { row: @row, column: @column }] }
+  | flip(Place<5>)
+  | remove(Place<5>)
+  | place(Place<5>)
+  | erase(Side, Place<5>)
+  | lay(Side, Place<5>)
+  | smear(Side, Place<5>, grid.Direction)
 
 test "a good pack with a few slips is judged as the model judges it" (slips: List<Slip>) {
   var drawn = good_pack()
   expect compare_with_model(drawn)
   for slip in slips.first_items(6) {
     match slip {
-      :flip(at) => drawn.flip_cells(at.spots())
-      :remove(at) => drawn.remove_cells(at.spots())
-      :place(at) => drawn.place_cells(at.spots(), :upright)
-      :erase(side, at) => drawn.erase_metal(side, at.spots())
-      :lay(side, at) => drawn.lay_plate(side, at.spots())
-      :smear(side, at, way) => if at.spots()[0].neighbor(way) is some(next) {
-        drawn.extend_plate(side, at.spots()[0], next)
+      :flip(at) => drawn.flip_cells([at.spot()])
+      :remove(at) => drawn.remove_cells([at.spot()])
+      :place(at) => drawn.place_cells([at.spot()], :upright)
+      :erase(side, at) => drawn.erase_metal(side, [at.spot()])
+      :lay(side, at) => drawn.lay_plate(side, [at.spot()])
+      :smear(side, at, way) => if at.spot().neighbor(way) is some(next) {
+        drawn.extend_plate(side, at.spot(), next)
       }
     }
 

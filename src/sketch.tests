@@ -120,6 +120,16 @@ pub fn is_in_overfull_short(drawn: Layout, cell: Spot) -> Bool {
   between.has(:upright) and between.has(:flipped) and between.size > drawn.design.parallel
 }
 
+// Generated edits rarely meet on the whole grid. So a test generates a Place for a spot, and a
+// Patch for a block, which keep to the first `size` rows and columns.
+pub type UpTo<size> = Int where 1 <= it <= size
+pub data Place<size> { row: UpTo<size>, column: UpTo<size> }
+pub data Patch<size> { from: Place<size>, to: Place<size> }
+
+pub fn Place.spot(self) -> Spot { Spot { row: @row, column: @column } }
+
+pub fn Patch.spots(self) -> List<Spot> { Block { from: @from.spot(), to: @to.spot() }.spots() }
+
 // Values for a test to generate, which make a small drawing with plates of any shape.
 pub data Doodle { pitch: Pitch, gap: Gap, spots: [[Marks; 4]; 4], setbacks: [Percent; 3] }
 
