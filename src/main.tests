@@ -2,7 +2,7 @@
 import tasks
 import extra/tui
 import server/scenarios {
-  HostProcess, becomes_true, read_file, run_command, start_command, write_file,
+  HostProcess, becomes_true, main_host, read_file, run_command, start_command, write_file,
 }
 import ./cutter { Bounds, CuttingFile, is_about }
 import ./design { Design }
@@ -13,6 +13,10 @@ import ./sketch {
   Doodle, at, bolted_module, example_as_it_comes, example_module, good_pack, rated, review_of,
   row_of, sketch,
 }
+
+with scenarios
+
+fn on_machine(scene: fn()) { scenarios.run(main, autostart: false, scene: scene) }
 
 fn screen(program: HostProcess) -> Text {
   var pane = tui.Pane.new(120, 24, 0)
@@ -41,10 +45,12 @@ fn finish(program: HostProcess, typed: Str) -> Int? {
   exit_code
 }
 
+fn write_layout(path: Str, drawn: Layout) { write_file(path, layout_file.encode(drawn)) }
+
 fn cells_in(path: Str) -> Int? { layout_file.decode(try read_file(path)).cells.size }
 
-test "a pack is drawn, saved and opened again" with scenarios {
-  scenarios.run(main, autostart: false, () => {
+test "a pack is drawn, saved and opened again" {
+  on_machine(() => {
     write_file("team.csv", "\u{feff}1000, 1\n")
     first = start("pack.json --spacing team.csv")
     press(first, "vjjclvkkClvjjclvkkCvjjhphvkkhp\tvjjplvkklplvjjp", "PASS")
@@ -57,8 +63,8 @@ test "a pack is drawn, saved and opened again" with scenarios {
   })
 }
 
-test "quitting with changes asks first" with scenarios {
-  scenarios.run(main, autostart: false, () => {
+test "quitting with changes asks first" {
+  on_machine(() => {
     (answer, saved) = each(("y", some(1)), ("n", none))
     program = start()
     press(program, "cq", "Save your changes?")
@@ -66,9 +72,8 @@ test "quitting with changes asks first" with scenarios {
   })
 }
 
-test "Ctrl-C and signals keep the changes in a copy, and leave earlier copies alone"
-    with scenarios {
-  scenarios.run(main, autostart: false, () => {
+test "Ctrl-C and signals keep the changes in a copy, and leave earlier copies alone" {
+  on_machine(() => {
     first = start()
     press(first, "c", "1 cell")
     expect finish(first, "\x03") == 130
@@ -82,8 +87,8 @@ test "Ctrl-C and signals keep the changes in a copy, and leave earlier copies al
   })
 }
 
-test "two people who edit one file don't overwrite each other" with scenarios {
-  scenarios.run(main, autostart: false, () => {
+test "two people who edit one file don't overwrite each other" {
+  on_machine(() => {
     (first, second) = (start(), start())
     first.type_text("cw")
     second.type_text("clcw")
@@ -92,9 +97,9 @@ test "two people who edit one file don't overwrite each other" with scenarios {
   })
 }
 
-test "a file is saved again and again, until someone else changes it" with scenarios {
-  scenarios.run(main, autostart: false, () => {
-    write_file("pack.json", layout_file.encode(good_pack()))
+test "a file is saved again and again, until someone else changes it" {
+  on_machine(() => {
+    write_layout("pack.json", good_pack())
     program = start()
     for count in [11, 10] {
       press(program, "lx", "{count} cells")
@@ -108,8 +113,8 @@ test "a file is saved again and again, until someone else changes it" with scena
   })
 }
 
-test "Esc goes back from quitting, with the changes still there" with scenarios {
-  scenarios.run(main, autostart: false, () => {
+test "Esc goes back from quitting, with the changes still there" {
+  on_machine(() => {
     program = start()
     press(program, "cq", "Save your changes?")
     press(program, "\x1blc", "2 cells")
@@ -117,9 +122,9 @@ test "Esc goes back from quitting, with the changes still there" with scenarios 
   })
 }
 
-test "a table from --spacing is a change that can be saved" with scenarios {
-  scenarios.run(main, autostart: false, () => {
-    write_file("pack.json", layout_file.encode(good_pack()))
+test "a table from --spacing is a change that can be saved" {
+  on_machine(() => {
+    write_layout("pack.json", good_pack())
     write_file("team.csv", "60, 2")
     program = start("pack.json --spacing team.csv")
     press(program, "q", "Save your changes?")
@@ -127,10 +132,10 @@ test "a table from --spacing is a change that can be saved" with scenarios {
   })
 }
 
-test "Ctrl-C makes a copy just when the drawing differs from the saved one" with scenarios {
-  scenarios.run(main, autostart: false, () => {
+test "Ctrl-C makes a copy just when the drawing differs from the saved one" {
+  on_machine(() => {
     (typed, copied) = each(("u", some(12)), ("", none), ("uU", none))
-    write_file("pack.json", layout_file.encode(good_pack()))
+    write_layout("pack.json", good_pack())
     program = start()
     press(program, "xw", "Saved.")
     expect finish(program, "{typed}\x03") == 130
@@ -138,8 +143,8 @@ test "Ctrl-C makes a copy just when the drawing differs from the saved one" with
   })
 }
 
-test "a hangup keeps the changes, even if the export folder can't be used" with scenarios {
-  scenarios.run(main, autostart: false, () => {
+test "a hangup keeps the changes, even if the export folder can't be used" {
+  on_machine(() => {
     write_file("out", "not a folder")
     program = start("pack.json --out out")
     press(program, "c", "1 cell")
@@ -151,10 +156,10 @@ test "a hangup keeps the changes, even if the export folder can't be used" with 
 
 type Mishap = ctrl_c | terminated | hung_up | input_ends | output_breaks | colleague_saves
 
-test "whatever goes wrong, the changes are kept if either folder can be written" with scenarios {
-  scenarios.run(main, autostart: false, () => {
+test "whatever goes wrong, the changes are kept if either folder can be written" {
+  on_machine(() => {
     (mishap, blocked) = (each(Mishap.all), each("out", spare_folder))
-    write_file("pack.json", layout_file.encode(good_pack()))
+    write_layout("pack.json", good_pack())
     write_file(blocked, "not a folder")
     program = start("pack.json --out out")
     press(program, "x", "11 cells")
@@ -188,15 +193,14 @@ fn drawing_of_editor(index: Int) -> Text {
   layout_file.encode(drawn)
 }
 
-test "editors that stop together each get a whole copy, in whatever order they reach the disk"
-    with scenarios {
-  scenarios.run(main, autostart: false, () => {
+test "editors that stop together each get a whole copy, in whatever order they reach the disk" {
+  on_machine(() => {
     count = each(2, 4)
     (blocked, usable) = each(("out", spare_folder), (spare_folder, "out"))
     write_file(blocked, "not a folder")
     write_file("{usable}/pack-unsaved-2.json", "an earlier copy")
     editors = List.filled_by(count, index => {
-      write_file("v{index}/pack.json", layout_file.encode(good_pack()))
+      write_layout("v{index}/pack.json", good_pack())
       editor = start("v{index}/pack.json --out out")
       press(editor, "{"l".repeat(index)}x", "11 cells")
       editor
@@ -222,8 +226,8 @@ test "editors that stop together each get a whole copy, in whatever order they r
   })
 }
 
-test "if Ctrl-C can't make a copy, it prints the drawing" with scenarios {
-  scenarios.run(main, autostart: false, () => {
+test "if Ctrl-C can't make a copy, it prints the drawing" {
+  on_machine(() => {
     for folder in ["out", spare_folder] { write_file(folder, "not a folder") }
     program = start("pack.json --out out")
     press(program, "clC", "2 cells")
@@ -231,25 +235,25 @@ test "if Ctrl-C can't make a copy, it prints the drawing" with scenarios {
   })
 }
 
-test "a layout that we may not read isn't taken for a new one" with scenarios {
-  scenarios.run(main, autostart: false, () => {
-    write_file("pack.json", layout_file.encode(good_pack()))
-    scenarios.main_host().edit_disk((edit disk) => disk.denied = ["pack.json"])
+test "a layout that we may not read isn't taken for a new one" {
+  on_machine(() => {
+    write_layout("pack.json", good_pack())
+    main_host().edit_disk((edit disk) => disk.denied = ["pack.json"])
     refused = run_command("pack.json")
     expect refused.exit_code == 2 and refused.stderr.contains("can't read the layout")
   })
 }
 
-test "a save that fails doesn't quit" with scenarios {
-  scenarios.run(main, autostart: false, () => {
+test "a save that fails doesn't quit" {
+  on_machine(() => {
     program = start("missing/pack.json")
     press(program, "cqy", "Not saved")
     expect finish(program, "qn") == 0
   })
 }
 
-test "a file that can't be read is left alone" with scenarios {
-  scenarios.run(main, autostart: false, () => {
+test "a file that can't be read is left alone" {
+  on_machine(() => {
     write_file("pack.json", "shopping list")
     refused = run_command("pack.json")
     expect refused.exit_code == 2 and refused.stderr.contains("pack.json isn't a valid layout")
@@ -260,8 +264,8 @@ test "a file that can't be read is left alone" with scenarios {
   })
 }
 
-test "it says so if there's no terminal" with scenarios {
-  scenarios.run(main, autostart: false, () => {
+test "it says so if there's no terminal" {
+  on_machine(() => {
     refused = run_command("pack.json")
     expect refused.exit_code == 2 and refused.stderr.contains("can't use the terminal")
   })
@@ -272,9 +276,9 @@ const parts_with_cut: List<Text> = parts + ["top-cut.svg", "bottom-cut.svg"]
 
 fn exported(part: Str) -> Text { read_file("out/pack-{part}") else "" }
 
-test "o exports the drawing as it is on the screen, saved or not" with scenarios {
-  scenarios.run(main, autostart: false, () => {
-    write_file("pack.json", layout_file.encode(good_pack()))
+test "o exports the drawing as it is on the screen, saved or not" {
+  on_machine(() => {
+    write_layout("pack.json", good_pack())
     program = start("pack.json --out out")
     press(program, "o", "PASS: exported both faces and out/pack-report.txt")
     press(program, "xo", "FAIL: exported")
@@ -286,11 +290,11 @@ test "o exports the drawing as it is on the screen, saved or not" with scenarios
   })
 }
 
-test "--export needs no terminal, and its exit code is the verdict" with scenarios {
-  scenarios.run(main, autostart: false, () => {
+test "--export needs no terminal, and its exit code is the verdict" {
+  on_machine(() => {
     expect run_command("pack.json --export").exit_code == 2 and read_file("pack-report.txt") is none
 
-    write_file("pack.json", layout_file.encode(good_pack()))
+    write_layout("pack.json", good_pack())
     expect run_command("pack.json --export --out out").exit_code == 0
     expect exported("top.svg").contains("top face")
       and exported("bottom.svg").contains("bottom face")
@@ -302,10 +306,9 @@ test "--export needs no terminal, and its exit code is the verdict" with scenari
   })
 }
 
-test "a face that's above the table fails the export, and its plates don't become neighbors"
-    with scenarios {
-  scenarios.run(main, autostart: false, () => {
-    write_file("pack.json", layout_file.encode(row_of(20)))
+test "a face that's above the table fails the export, and its plates don't become neighbors" {
+  on_machine(() => {
+    write_layout("pack.json", row_of(20))
     write_file("team.csv", "60, 1")
     expect run_command("pack.json --export --out out --spacing team.csv").exit_code == 1
     expect parts.all(part => exported(part).contains("FAIL"))
@@ -315,18 +318,17 @@ test "a face that's above the table fails the export, and its plates don't becom
   })
 }
 
-test "with no current set, the module passes and all three files say so" with scenarios {
-  scenarios.run(main, autostart: false, () => {
-    write_file("pack.json", layout_file.encode(example_module()))
+test "with no current set, the module passes and all three files say so" {
+  on_machine(() => {
+    write_layout("pack.json", example_module())
     press(start("pack.json --out out"), each("o", "llgo"), "PASS: exported")
     expect parts.all(part => exported(part).contains("Current not checked"))
   })
 }
 
-test "a saved current fails the export, until there are lugs and the fold can carry it"
-    with scenarios {
-  scenarios.run(main, autostart: false, () => {
-    write_file("pack.json", layout_file.encode(example_module()))
+test "a saved current fails the export, until there are lugs and the fold can carry it" {
+  on_machine(() => {
+    write_layout("pack.json", example_module())
     first = start()
     press(first, "s\t\t\t\t\t\t60\t5\r", "3/3 Current: B4 carries 60 A")
     expect finish(first, "qy") == 0 and run_command(export_command).exit_code == 1
@@ -339,9 +341,9 @@ test "a saved current fails the export, until there are lugs and the fold can ca
   })
 }
 
-test "an export that fails says so, and leaves no earlier report" with scenarios {
-  scenarios.run(main, autostart: false, () => {
-    write_file("pack.json", layout_file.encode(good_pack()))
+test "an export that fails says so, and leaves no earlier report" {
+  on_machine(() => {
+    write_layout("pack.json", good_pack())
     write_file("out/pack-report.txt", "PASS")
     write_file("out/pack-bottom.svg/in-the-way", "")
     refused = run_command("pack.json --export --out out")
@@ -350,8 +352,8 @@ test "an export that fails says so, and leaves no earlier report" with scenarios
   })
 }
 
-test "o says so if it couldn't export" with scenarios {
-  scenarios.run(main, autostart: false, () => {
+test "o says so if it couldn't export" {
+  on_machine(() => {
     write_file("out", "not a folder")
     press(start("pack.json --out out"), "o", "Not exported")
   })
@@ -363,12 +365,12 @@ const export_command = "pack.json --export --out out"
 // next export should hold.
 fn spoil_an_exported_pack() -> List<Text> {
   var drawn = good_pack()
-  write_file("pack.json", layout_file.encode(drawn))
+  write_layout("pack.json", drawn)
   expect run_command(export_command).exit_code == 0
   expect parts.all(part => exported(part).contains("PASS"))
 
   drawn.flip_cells([Spot { row: 1, column: 1 }])
-  write_file("pack.json", layout_file.encode(drawn))
+  write_layout("pack.json", drawn)
   found = review_of(drawn)
   [
     drawing.svg(found, :top, "pack"),
@@ -377,8 +379,8 @@ fn spoil_an_exported_pack() -> List<Text> {
   ]
 }
 
-test "an export that can't start leaves the last one alone" with scenarios {
-  scenarios.run(main, autostart: false, () => {
+test "an export that can't start leaves the last one alone" {
+  on_machine(() => {
     _ = spoil_an_exported_pack()
     earlier = parts.map(part => exported(part))
     write_file("team.csv", "60, 1")
@@ -388,9 +390,9 @@ test "an export that can't start leaves the last one alone" with scenarios {
   })
 }
 
-test "a part that can't be replaced doesn't leave an old PASS in the others" with scenarios {
-  scenarios.run(main, autostart: false, () => {
-    write_file("pack.json", layout_file.encode(good_pack()))
+test "a part that can't be replaced doesn't leave an old PASS in the others" {
+  on_machine(() => {
+    write_layout("pack.json", good_pack())
     blocked = each(parts)
     for part in parts {
       write_file(
@@ -405,18 +407,18 @@ test "a part that can't be replaced doesn't leave an old PASS in the others" wit
   })
 }
 
-test "an export to a full disk leaves no old PASS" with scenarios {
-  scenarios.run(main, autostart: false, () => {
+test "an export to a full disk leaves no old PASS" {
+  on_machine(() => {
     _ = spoil_an_exported_pack()
     for part in parts { write_file("out/pack-{part}", "PASS") }  // Removing these frees no room.
-    scenarios.main_host().edit_disk((edit disk) => disk.free_bytes = 0)
+    main_host().edit_disk((edit disk) => disk.free_bytes = 0)
     expect run_command(export_command).exit_code == 2
     expect parts.filter(part => exported(part) != "") == []
   })
 }
 
-test "an export that's cut off never mixes old parts with new ones" with scenarios {
-  scenarios.run(main, autostart: false, () => {
+test "an export that's cut off never mixes old parts with new ones" {
+  on_machine(() => {
     wanted = spoil_an_exported_pack()
     earlier = parts.map(part => exported(part))
     exit_code = simulate(() => run_command(export_command).exit_code)
@@ -428,9 +430,9 @@ test "an export that's cut off never mixes old parts with new ones" with scenari
   })
 }
 
-test "a save that's cut off leaves the old drawing or the new one" with scenarios {
-  scenarios.run(main, autostart: false, () => {
-    write_file("pack.json", layout_file.encode(good_pack()))
+test "a save that's cut off leaves the old drawing or the new one" {
+  on_machine(() => {
+    write_layout("pack.json", good_pack())
     program = start()
     press(program, "x", "11 cells")
     simulate(() => {
@@ -443,9 +445,9 @@ test "a save that's cut off leaves the old drawing or the new one" with scenario
   })
 }
 
-test "two exports at once leave the whole of one or the other" with scenarios {
-  scenarios.run(main, autostart: false, () => {
-    write_file("pack.json", layout_file.encode(good_pack()))
+test "two exports at once leave the whole of one or the other" {
+  on_machine(() => {
+    write_layout("pack.json", good_pack())
     write_file("strict.csv", "60, 2")
     commands: List<Text> = [export_command, "{export_command} --spacing strict.csv"]
     exit_codes =
@@ -455,42 +457,40 @@ test "two exports at once leave the whole of one or the other" with scenarios {
   })
 }
 
-test "a save that fails after its file is replaced can be tried again" with scenarios {
-  scenarios.run(main, autostart: false, () => {
-    write_file("pack.json", layout_file.encode(good_pack()))
+test "a save that fails after its file is replaced can be tried again" {
+  on_machine(() => {
+    write_layout("pack.json", good_pack())
     program = start()
 
     // The new file is synced and renamed, and then its folder's sync fails.
-    scenarios.main_host().edit_disk((edit disk) => disk.syncs_before_failure = 1)
+    main_host().edit_disk((edit disk) => disk.syncs_before_failure = 1)
     press(program, "xw", "Not saved")
     expect cells_in("pack.json") == 11
 
-    scenarios.main_host().edit_disk((edit disk) => disk.syncs_before_failure = none)
+    main_host().edit_disk((edit disk) => disk.syncs_before_failure = none)
     press(program, "lxw", "Saved.")
     expect cells_in("pack.json") == 10
   })
 }
 
-test "wherever a save fails, quitting with y leaves the file as it is on the screen"
-    with scenarios {
-  scenarios.run(main, autostart: false, () => {
-    write_file("pack.json", layout_file.encode(good_pack()))
+test "wherever a save fails, quitting with y leaves the file as it is on the screen" {
+  on_machine(() => {
+    write_layout("pack.json", good_pack())
     program = start()
     step = each(0..12)
-    scenarios.main_host().edit_disk((edit disk) => disk.failing_changes = [step])
+    main_host().edit_disk((edit disk) => disk.failing_changes = [step])
     program.type_text("xw")
     expect becomes_true(5s, () => screen(program).lower_ascii().contains("saved"))
 
-    scenarios.main_host().edit_disk((edit disk) => disk.failing_changes = [])
+    main_host().edit_disk((edit disk) => disk.failing_changes = [])
     (typed, count) = each(("", 11), ("lx", 10), ("u", 12))
     expect finish(program, "{typed}qy") == 0 and cells_in("pack.json") == count
   })
 }
 
-test "a table that has one of the export's names is refused, and any other is accepted"
-    with scenarios {
-  scenarios.run(main, autostart: false, () => {
-    write_file("a.json", layout_file.encode(row_of(4)))
+test "a table that has one of the export's names is refused, and any other is accepted" {
+  on_machine(() => {
+    write_layout("a.json", row_of(4))
     name = each("a-report.txt", "a-top.svg", "tables/a-bottom.svg")
     write_file(name, "60, 1")
     refused = run_command("a.json --spacing ./{name} {each("--export", "")}")
@@ -502,20 +502,17 @@ test "a table that has one of the export's names is refused, and any other is ac
   })
 }
 
-fn files_on_disk() -> Map<Text, List<u8>> {
-  scenarios.main_host().edit_disk((edit disk) => disk.files)
-}
+fn files_on_disk() -> Map<Text, List<u8>> { main_host().edit_disk((edit disk) => disk.files) }
 
 fn names_in(folder: Str) -> List<Text> {
   files_on_disk().keys().filter_map(path => Text(try path.strip_prefix("{folder}/"))).sorted()
 }
 
 // The names come from a real export, so this also covers any file that's added to it.
-test "whatever an export writes, a table of that name is refused with no file touched"
-    with scenarios {
-  scenarios.run(main, autostart: false, () => {
+test "whatever an export writes, a table of that name is refused with no file touched" {
+  on_machine(() => {
     file = each("pack.json", "in/été 2.json.json", "pack")
-    write_file(file, layout_file.encode(row_of(2)))
+    write_layout(file, row_of(2))
     expect run_command("'{file}' --export --cut --out trial").exit_code == 0
     names = names_in("trial")
     expect names.size >= parts_with_cut.size
@@ -537,7 +534,7 @@ test "whatever an export writes, a table of that name is refused with no file to
 
 // The names come from the export's folder, so this also covers any file that's added to it.
 fn expect_verdict_and_count_in_every_file(drawn: Layout, passes: Bool) {
-  write_file("pack.json", layout_file.encode(drawn))
+  write_layout("pack.json", drawn)
   expect run_command("{export_command} --cut").exit_code == if passes { 0 } else { 1 }
   expect names_in("out").size >= parts_with_cut.size
 
@@ -551,9 +548,8 @@ fn expect_verdict_and_count_in_every_file(drawn: Layout, passes: Bool) {
   }
 }
 
-test "every file of any export has the drawing's verdict and cell count" (doodle: Doodle)
-    with scenarios {
-  scenarios.run(main, autostart: false, () => {
+test "every file of any export has the drawing's verdict and cell count" (doodle: Doodle) {
+  on_machine(() => {
     drawn = doodle.layout()
     expect_verdict_and_count_in_every_file(row_of(drawn.cells.size + 1), true)
     expect_verdict_and_count_in_every_file(drawn, review_of(drawn).passes)
@@ -564,10 +560,9 @@ fn cutting_file(name: Str, side: Str) -> CuttingFile {
   CuttingFile.read(read_file("out/{name}-{side}-cut.svg") else panic("there's no cutting file"))
 }
 
-test "--cut adds a cutting file for each face, and leaves the other three as they are"
-    with scenarios {
-  scenarios.run(main, autostart: false, () => {
-    write_file("module.json", layout_file.encode(example_module()))
+test "--cut adds a cutting file for each face, and leaves the other three as they are" {
+  on_machine(() => {
+    write_layout("module.json", example_module())
     cut = run_command("module.json --export --cut --out out")
     expect cut.exit_code == 0 and names_in("out").size == 5
     expect cut.stdout == "PASS: exported both faces and out/module-report.txt, with cutting files\n"
@@ -584,10 +579,9 @@ test "--cut adds a cutting file for each face, and leaves the other three as the
   })
 }
 
-test "with --cut, o cuts the drawing that's on the screen, and the option isn't saved"
-    with scenarios {
-  scenarios.run(main, autostart: false, () => {
-    write_file("module.json", layout_file.encode(example_module()))
+test "with --cut, o cuts the drawing that's on the screen, and the option isn't saved" {
+  on_machine(() => {
+    write_layout("module.json", example_module())
     program = start("module.json --cut --out out")
     for (typed, setback, width) in [("\t", "1 mm", 31.0), ("+", "1.25 mm", 30.5)] {
       press(program, typed, "B1: 0 V, setback {setback}")
@@ -602,9 +596,9 @@ test "with --cut, o cuts the drawing that's on the screen, and the option isn't 
   })
 }
 
-test "a cutting file's title is its picture's line of verdict and count" with scenarios {
-  scenarios.run(main, autostart: false, () => {
-    write_file("module.json", layout_file.encode(example_as_it_comes()))
+test "a cutting file's title is its picture's line of verdict and count" {
+  on_machine(() => {
+    write_layout("module.json", example_as_it_comes())
     expect run_command("module.json --export --cut --out out").exit_code == 1
     verdict = each("FAIL", "PASS")
     if verdict == "PASS" {
@@ -620,13 +614,13 @@ test "a cutting file's title is its picture's line of verdict and count" with sc
   })
 }
 
-test "a ring is cut with its hole, and lugs and taps leave no mark" with scenarios {
-  scenarios.run(main, autostart: false, () => {
+test "a ring is cut with its hole, and lugs and taps leave no mark" {
+  on_machine(() => {
     var drawn = sketch("/+.-", ".aa/a.a/.aa", "/a.b")
     drawn.set_design(Design { series: 2, parallel: 1 })
     drawn.set_spacing(example_module().spacing)
     drawn.set_lugs(:bottom, [at("r2c1"), at("r2c3")], true)
-    write_file("pack.json", layout_file.encode(rated(drawn, 100)))
+    write_layout("pack.json", rated(drawn, 100))
     expect run_command("{export_command} --cut").exit_code == 0
 
     widths = cutting_file("pack", "top").outlines.map(cuts => Bounds.of(cuts).width).sorted()
@@ -640,15 +634,15 @@ test "a ring is cut with its hole, and lugs and taps leave no mark" with scenari
   })
 }
 
-test "a failing drawing's cutting files don't stay beside a later PASS" with scenarios {
-  scenarios.run(main, autostart: false, () => {
-    write_file("pack.json", layout_file.encode(bolted_module(60)))
+test "a failing drawing's cutting files don't stay beside a later PASS" {
+  on_machine(() => {
+    write_layout("pack.json", bolted_module(60))
     failed = run_command("{export_command} --cut")
     expect failed.exit_code == 1 and names_in("out").size == 5
     expect failed.stdout
       == "FAIL: exported both faces and out/pack-report.txt, with cutting files\n"
 
-    write_file("pack.json", layout_file.encode(good_pack()))
+    write_layout("pack.json", good_pack())
     write_file("out/other-top-cut.svg", "another layout's")
     expect run_command(export_command).exit_code == 0
     expect names_in("out")
@@ -656,9 +650,9 @@ test "a failing drawing's cutting files don't stay beside a later PASS" with sce
   })
 }
 
-test "a plain export says that it removed the cutting files, and the next doesn't" with scenarios {
-  scenarios.run(main, autostart: false, () => {
-    write_file("module.json", layout_file.encode(example_as_it_comes()))
+test "a plain export says that it removed the cutting files, and the next doesn't" {
+  on_machine(() => {
+    write_layout("module.json", example_as_it_comes())
     expect run_command("module.json --export --cut").exit_code == 1
     for ending in ["; old cutting files removed", ""] {
       plain = run_command("module.json --export")
@@ -669,10 +663,9 @@ test "a plain export says that it removed the cutting files, and the next doesn'
   })
 }
 
-test "whatever was in the folder, an export mentions a removal just if a file has gone"
-    with scenarios {
-  scenarios.run(main, autostart: false, () => {
-    write_file("pack.json", layout_file.encode(row_of(2)))
+test "whatever was in the folder, an export mentions a removal just if a file has gone" {
+  on_machine(() => {
+    write_layout("pack.json", row_of(2))
     write_file("out/other-top-cut.svg", "another layout's")
     for part in parts_with_cut {
       if each(false, true) { write_file("out/pack-{part}", "old") }
@@ -699,20 +692,18 @@ test "whatever was in the folder, an export mentions a removal just if a file ha
   })
 }
 
-test "of two plain exports at once, just one says that it removed the cutting files"
-    with scenarios {
-  scenarios.run(main, autostart: false, () => {
-    write_file("pack.json", layout_file.encode(row_of(2)))
+test "of two plain exports at once, just one says that it removed the cutting files" {
+  on_machine(() => {
+    write_layout("pack.json", row_of(2))
     expect run_command("{export_command} --cut").exit_code == 0
     messages = simulate(only: [], () => tasks.map([1, 2], _ => run_command(export_command).stdout))
     expect messages.count(message => message.contains("removed")) == 1
   })
 }
 
-test "a cutting file that can't be removed stops the export, and leaves no old part"
-    with scenarios {
-  scenarios.run(main, autostart: false, () => {
-    write_file("pack.json", layout_file.encode(good_pack()))
+test "a cutting file that can't be removed stops the export, and leaves no old part" {
+  on_machine(() => {
+    write_layout("pack.json", good_pack())
     blocked = each("top-cut.svg", "bottom-cut.svg")
     write_file("out/pack-{blocked}/in-the-way", "")
     for part in parts_with_cut {
@@ -725,10 +716,10 @@ test "a cutting file that can't be removed stops the export, and leaves no old p
   })
 }
 
-test "a cutting file that can't be looked at doesn't leave an old PASS" with scenarios {
-  scenarios.run(main, autostart: false, () => {
+test "a cutting file that can't be looked at doesn't leave an old PASS" {
+  on_machine(() => {
     _ = spoil_an_exported_pack()
-    scenarios.main_host().edit_disk((edit disk) => disk.denied = ["out/pack-top-cut.svg"])
+    main_host().edit_disk((edit disk) => disk.denied = ["out/pack-top-cut.svg"])
     expect run_command(export_command).exit_code == 2 and names_in("out") == []
   })
 }
@@ -737,11 +728,11 @@ fn parts_in(folder: Str) -> List<Text> {
   parts_with_cut.filter_map(part => read_file("{folder}/pack-{part}"))
 }
 
-test "an export that's cut off never leaves an old cutting file among new parts" with scenarios {
-  scenarios.run(main, autostart: false, () => {
-    write_file("pack.json", layout_file.encode(row_of(2)))
+test "an export that's cut off never leaves an old cutting file among new parts" {
+  on_machine(() => {
+    write_layout("pack.json", row_of(2))
     expect run_command("{export_command} --cut").exit_code == 0
-    write_file("pack.json", layout_file.encode(row_of(3)))
+    write_layout("pack.json", row_of(3))
     cut = each("", "--cut")
     expect run_command("pack.json --export --out trial {cut}").exit_code == 0
     (earlier, wanted) = (parts_in("out"), parts_in("trial"))
@@ -753,10 +744,10 @@ test "an export that's cut off never leaves an old cutting file among new parts"
   })
 }
 
-test "two exports at once leave cutting files just if the last one wrote them" with scenarios {
-  scenarios.run(main, autostart: false, () => {
-    write_file("a/pack.json", layout_file.encode(row_of(2)))
-    write_file("b/pack.json", layout_file.encode(row_of(3)))
+test "two exports at once leave cutting files just if the last one wrote them" {
+  on_machine(() => {
+    write_layout("a/pack.json", row_of(2))
+    write_layout("b/pack.json", row_of(3))
     commands: List<Text> = [
       "a/pack.json --export --cut",
       "b/pack.json --export {each("", "--cut")}",
@@ -773,8 +764,8 @@ test "two exports at once leave cutting files just if the last one wrote them" w
   })
 }
 
-test "--help explains --cut" with scenarios {
-  scenarios.run(main, autostart: false, () => {
+test "--help explains --cut" {
+  on_machine(() => {
     help = run_command("--help").stdout
     expect ["--cut", "outlines", "NAME-top-cut.svg"].all(words => help.contains(words))
   })
