@@ -16,224 +16,36 @@ import ./sketch {
 
 with scenarios
 
-fn on_machine(scene: fn()) { scenarios.run(main, autostart: false, scene: scene) }
+pub fn on_machine(scene: fn()) { scenarios.run(main, autostart: false, scene: scene) }
 
-fn screen(program: HostProcess) -> Text {
+pub fn screen(program: HostProcess) -> Text {
   var pane = tui.Pane.new(120, 24, 0)
   _ = pane.push(program.terminal_output().bytes)
   pane.frame(0).text()
 }
 
 // Types the keys, and waits for the screen to show the text.
-fn press(program: HostProcess, typed: Str, expected: Str) {
+pub fn press(program: HostProcess, typed: Str, expected: Str) {
   program.type_text(typed)
   expect becomes_true(5s, () => screen(program).contains(expected))
 }
 
-const spare_folder = "home/layout_board-unsaved"
-
-fn start(arguments: Str = "pack.json") -> HostProcess {
+pub fn start(arguments: Str = "pack.json") -> HostProcess {
   program = start_command("HOME=home {arguments}", has_terminal: true)
   press(program, "", "face")
   program
 }
 
-fn finish(program: HostProcess, typed: Str) -> Int? {
+pub fn finish(program: HostProcess, typed: Str) -> Int? {
   program.type_text(typed)
   exit_code = program.wait_for_exit(10s)
   expect program.terminal_output().contains("\x1b[?1049l")  // The terminal's own screen is back.
   exit_code
 }
 
-fn write_layout(path: Str, drawn: Layout) { write_file(path, layout_file.encode(drawn)) }
+pub fn write_layout(path: Str, drawn: Layout) { write_file(path, layout_file.encode(drawn)) }
 
-fn cells_in(path: Str) -> Int? { layout_file.decode(try read_file(path)).cells.size }
-
-test "a pack is drawn, saved and opened again" {
-  on_machine(() => {
-    write_file("team.csv", "\u{feff}1000, 1\n")
-    first = start("pack.json --spacing team.csv")
-    press(first, "vjjclvkkClvjjclvkkCvjjhphvkkhp\tvjjplvkklplvjjp", "PASS")
-    press(first, "w", "Saved.")
-    expect finish(first, "q") == 0 and read_file("pack.json") == layout_file.encode(good_pack())
-
-    second = start()
-    press(second, "", "PASS")
-    expect finish(second, "q") == 0
-  })
-}
-
-test "quitting with changes asks first" {
-  on_machine(() => {
-    (answer, saved) = each(("y", some(1)), ("n", none))
-    program = start()
-    press(program, "cq", "Save your changes?")
-    expect finish(program, answer) == 0 and cells_in("pack.json") == saved
-  })
-}
-
-test "Ctrl-C and signals keep the changes in a copy, and leave earlier copies alone" {
-  on_machine(() => {
-    first = start()
-    press(first, "c", "1 cell")
-    expect finish(first, "\x03") == 130
-
-    second = start()
-    press(second, "clc", "2 cells")
-    second.signal(each(:term, :hup))
-    expect finish(second, "") != 0
-    expect cells_in("pack-unsaved-1.json") == 1 and cells_in("pack-unsaved-2.json") == 2
-    expect read_file("pack.json") is none
-  })
-}
-
-test "two people who edit one file don't overwrite each other" {
-  on_machine(() => {
-    (first, second) = (start(), start())
-    first.type_text("cw")
-    second.type_text("clcw")
-    expect becomes_true(5s, () => (screen(first) + screen(second)).contains("Someone else changed"))
-    expect [cells_in("pack.json") else 0, cells_in("pack-unsaved-1.json") else 0].sorted() == [1, 2]
-  })
-}
-
-test "a file is saved again and again, until someone else changes it" {
-  on_machine(() => {
-    write_layout("pack.json", good_pack())
-    program = start()
-    for count in [11, 10] {
-      press(program, "lx", "{count} cells")
-      press(program, "w", "Saved.")
-      expect cells_in("pack.json") == count
-    }
-
-    write_file("pack.json", "a colleague's")
-    press(program, "lxw", "Someone else changed")
-    expect read_file("pack.json") == "a colleague's" and cells_in("pack-unsaved-1.json") == 9
-  })
-}
-
-test "Esc goes back from quitting, with the changes still there" {
-  on_machine(() => {
-    program = start()
-    press(program, "cq", "Save your changes?")
-    press(program, "\x1blc", "2 cells")
-    expect finish(program, "qy") == 0 and cells_in("pack.json") == 2
-  })
-}
-
-test "a table from --spacing is a change that can be saved" {
-  on_machine(() => {
-    write_layout("pack.json", good_pack())
-    write_file("team.csv", "60, 2")
-    program = start("pack.json --spacing team.csv")
-    press(program, "q", "Save your changes?")
-    expect finish(program, "y") == 0 and read_file("pack.json")?.contains(`"60, 2"`) == true
-  })
-}
-
-test "Ctrl-C makes a copy just when the drawing differs from the saved one" {
-  on_machine(() => {
-    (typed, copied) = each(("u", some(12)), ("", none), ("uU", none))
-    write_layout("pack.json", good_pack())
-    program = start()
-    press(program, "xw", "Saved.")
-    expect finish(program, "{typed}\x03") == 130
-    expect cells_in("pack.json") == 11 and cells_in("pack-unsaved-1.json") == copied
-  })
-}
-
-test "a hangup keeps the changes, even if the export folder can't be used" {
-  on_machine(() => {
-    write_file("out", "not a folder")
-    program = start("pack.json --out out")
-    press(program, "c", "1 cell")
-    program.signal(:hup)
-    expect program.wait_for_exit(10s) is not none
-    expect cells_in("{spare_folder}/pack-unsaved-1.json") == 1
-  })
-}
-
-type Mishap = ctrl_c | terminated | hung_up | input_ends | output_breaks | colleague_saves
-
-test "whatever goes wrong, the changes are kept if either folder can be written" {
-  on_machine(() => {
-    (mishap, blocked) = (each(Mishap.all), each("out", spare_folder))
-    write_layout("pack.json", good_pack())
-    write_file(blocked, "not a folder")
-    program = start("pack.json --out out")
-    press(program, "x", "11 cells")
-    match mishap {
-      :ctrl_c => program.type_text("\x03")
-      :terminated => program.signal(:term)
-      :hung_up => program.signal(:hup)
-      :input_ends => program.close_input()
-      :output_breaks => {
-        program.close_output()
-        program.type_text("l")
-        expect program.wait_for_exit(1s) is none  // It goes on for as long as keys can come.
-        program.close_input()
-      }
-      :colleague_saves => {
-        write_file("pack.json", "a colleague's")
-        program.type_text("w")
-      }
-    }
-
-    _ = program.wait_for_exit(10s)
-    folders = ["out", spare_folder]
-    expect folders.filter_map(folder => cells_in("{folder}/pack-unsaved-1.json")) == [11]
-  })
-}
-
-// Editor N removes the cell in column N of the first row, counting from 0.
-fn drawing_of_editor(index: Int) -> Text {
-  var drawn = good_pack()
-  drawn.remove_cells([Spot { row: 1, column: index + 1 }])
-  layout_file.encode(drawn)
-}
-
-test "editors that stop together each get a whole copy, in whatever order they reach the disk" {
-  on_machine(() => {
-    count = each(2, 4)
-    (blocked, usable) = each(("out", spare_folder), (spare_folder, "out"))
-    write_file(blocked, "not a folder")
-    write_file("{usable}/pack-unsaved-2.json", "an earlier copy")
-    editors = List.filled_by(count, index => {
-      write_layout("v{index}/pack.json", good_pack())
-      editor = start("v{index}/pack.json --out out")
-      press(editor, "{"l".repeat(index)}x", "11 cells")
-      editor
-    })
-
-    simulate(only: [], () => {
-      for index, editor in editors {
-        match index {
-          0 => editor.signal(:hup)
-          1 => editor.signal(:term)
-          2 => editor.type_text("\x03")
-          else => editor.close_input()
-        }
-      }
-
-      for editor in editors { expect editor.wait_for_exit(10m) is not none }
-    })
-
-    wanted = List.filled_by(count, index => drawing_of_editor(index)) + ["an earlier copy"]
-    expect read_file("{usable}/pack-unsaved-2.json") == "an earlier copy"
-    expect names_in(usable).filter_map(name => read_file("{usable}/{name}")).sorted()
-      == wanted.sorted()
-  })
-}
-
-test "if Ctrl-C can't make a copy, it prints the drawing" {
-  on_machine(() => {
-    for folder in ["out", spare_folder] { write_file(folder, "not a folder") }
-    program = start("pack.json --out out")
-    press(program, "clC", "2 cells")
-    expect finish(program, "\x03") == 2 and program.terminal_output().contains(`"+-"`)
-  })
-}
+pub fn cells_in(path: Str) -> Int? { layout_file.decode(try read_file(path)).cells.size }
 
 test "a layout that we may not read isn't taken for a new one" {
   on_machine(() => {
@@ -241,14 +53,6 @@ test "a layout that we may not read isn't taken for a new one" {
     main_host().edit_disk((edit disk) => disk.denied = ["pack.json"])
     refused = run_command("pack.json")
     expect refused.exit_code == 2 and refused.stderr.contains("can't read the layout")
-  })
-}
-
-test "a save that fails doesn't quit" {
-  on_machine(() => {
-    program = start("missing/pack.json")
-    press(program, "cqy", "Not saved")
-    expect finish(program, "qn") == 0
   })
 }
 
@@ -430,21 +234,6 @@ test "an export that's cut off never mixes old parts with new ones" {
   })
 }
 
-test "a save that's cut off leaves the old drawing or the new one" {
-  on_machine(() => {
-    write_layout("pack.json", good_pack())
-    program = start()
-    press(program, "x", "11 cells")
-    simulate(() => {
-      program.type_text("w")
-      _ = program.wait_for_exit(2s)
-    })
-
-    count = cells_in("pack.json")
-    expect count == 11 or (count == 12 and not screen(program).contains("Saved."))
-  })
-}
-
 test "two exports at once leave the whole of one or the other" {
   on_machine(() => {
     write_layout("pack.json", good_pack())
@@ -454,37 +243,6 @@ test "two exports at once leave the whole of one or the other" {
       simulate(only: [], () => tasks.map(commands, command => run_command(command).exit_code))
     expect exit_codes == [0, 1]
     expect ["PASS", "FAIL"].any(verdict => parts.all(part => exported(part).contains(verdict)))
-  })
-}
-
-test "a save that fails after its file is replaced can be tried again" {
-  on_machine(() => {
-    write_layout("pack.json", good_pack())
-    program = start()
-
-    // The new file is synced and renamed, and then its folder's sync fails.
-    main_host().edit_disk((edit disk) => disk.syncs_before_failure = 1)
-    press(program, "xw", "Not saved")
-    expect cells_in("pack.json") == 11
-
-    main_host().edit_disk((edit disk) => disk.syncs_before_failure = none)
-    press(program, "lxw", "Saved.")
-    expect cells_in("pack.json") == 10
-  })
-}
-
-test "wherever a save fails, quitting with y leaves the file as it is on the screen" {
-  on_machine(() => {
-    write_layout("pack.json", good_pack())
-    program = start()
-    step = each(0..12)
-    main_host().edit_disk((edit disk) => disk.failing_changes = [step])
-    program.type_text("xw")
-    expect becomes_true(5s, () => screen(program).lower_ascii().contains("saved"))
-
-    main_host().edit_disk((edit disk) => disk.failing_changes = [])
-    (typed, count) = each(("", 11), ("lx", 10), ("u", 12))
-    expect finish(program, "{typed}qy") == 0 and cells_in("pack.json") == count
   })
 }
 
@@ -504,7 +262,7 @@ test "a table that has one of the export's names is refused, and any other is ac
 
 fn files_on_disk() -> Map<Text, List<u8>> { main_host().edit_disk((edit disk) => disk.files) }
 
-fn names_in(folder: Str) -> List<Text> {
+pub fn names_in(folder: Str) -> List<Text> {
   files_on_disk().keys().filter_map(path => Text(try path.strip_prefix("{folder}/"))).sorted()
 }
 
