@@ -4,10 +4,9 @@ import server/scenarios { main_host, read_file, run_command, start_command, writ
 import ./cutter { Bounds, CuttingFile, is_about }
 import ./design { Design }
 import ./drawing
-import ./grid { Spot }
 import ./layout { Layout }
 import ./layout_file
-import ./main { files_on_disk, finish, names_in, on_machine, press, screen, start, write_layout }
+import ./main { files_in, files_on_disk, finish, on_machine, press, screen, start, write_layout }
 import ./report
 import ./sketch {
   Doodle, at, bolted_module, example_as_it_comes, example_module, good_pack, rated, review_of,
@@ -16,50 +15,44 @@ import ./sketch {
 
 with scenarios
 
-const parts: List<Text> = ["top.svg", "bottom.svg", "report.txt"]
-const parts_with_cut: List<Text> = parts + ["top-cut.svg", "bottom-cut.svg"]
-
 const export_command = "pack.json --export --out out"
 
-fn exported(part: Str) -> Text { read_file("out/pack-{part}") else "" }
+// What that writes, without --cut and with it.
+const plain_names: List<Text> = ["pack-bottom.svg", "pack-report.txt", "pack-top.svg"]
+const all_names: List<Text> = plain_names + ["pack-bottom-cut.svg", "pack-top-cut.svg"]
 
-fn parts_in(folder: Str) -> List<Text> {
-  parts_with_cut.filter_map(part => read_file("{folder}/pack-{part}"))
+fn all_three_say(words: Str) -> Bool {
+  files = files_in("out")
+  files.keys() == plain_names and files.all((_, text) => text.contains(words))
 }
 
 fn cutting_file(name: Str, side: Str) -> CuttingFile {
-  CuttingFile.read(read_file("out/{name}-{side}-cut.svg") else panic("there's no cutting file"))
+  CuttingFile.read(files_in("out")["{name}-{side}-cut.svg"])
 }
 
-// Exports a pack that passes, and then reverses one of its cells. Returns what each part of the
-// next export should hold.
-fn spoil_an_exported_pack() -> List<Text> {
+fn spoiled_pack() -> Layout {
   var drawn = good_pack()
-  write_layout("pack.json", drawn)
-  expect run_command(export_command).exit_code == 0
-  expect parts.all(part => exported(part).contains("PASS"))
+  drawn.flip_cells([at("r1c1")])
+  drawn
+}
 
-  drawn.flip_cells([Spot { row: 1, column: 1 }])
-  write_layout("pack.json", drawn)
-  found = review_of(drawn)
-  [
-    drawing.svg(found, :top, "pack"),
-    drawing.svg(found, :bottom, "pack"),
-    report.write(found, "pack"),
-  ]
+// Exports a pack that passes, and then reverses one of its cells.
+fn spoil_an_exported_pack() {
+  write_layout("pack.json", good_pack())
+  expect run_command(export_command).exit_code == 0 and all_three_say("PASS")
+  write_layout("pack.json", spoiled_pack())
 }
 
 // The names come from the export's folder, so this also covers any file that's added to it.
 fn expect_verdict_and_count_in_every_file(drawn: Layout, passes: Bool) {
   write_layout("pack.json", drawn)
   expect run_command("{export_command} --cut").exit_code == if passes { 0 } else { 1 }
-  expect names_in("out").size >= parts_with_cut.size
+  expect files_in("out").size >= all_names.size
 
   upright = drawn.cells.values().count(cell => cell is :upright)
   flipped = drawn.cells.values().count(cell => cell is :flipped)
   count = " {(upright + flipped).with_noun("cell", "cells")} ({upright} upright, {flipped} flipped)"
-  for name in names_in("out") {
-    text = read_file("out/{name}") else panic("{name} was just listed")
+  for _, text in files_in("out") {
     expect text.contains("PASS") == passes and text.contains("FAIL") != passes
     expect text.contains(count)
   }
@@ -73,10 +66,7 @@ test "o exports the drawing as it is on the screen, saved or not" {
     program = start("pack.json --out out")
     press(program, "o", "PASS: exported both faces and out/pack-report.txt")
     press(program, "xo", "FAIL: exported")
-    for part in parts {
-      expect exported(part).contains("FAIL") and exported(part).contains("11 cells")
-    }
-
+    expect all_three_say("FAIL") and all_three_say("11 cells")
     expect finish(program, "qn") == 0
   })
 }
@@ -87,13 +77,24 @@ test "--export needs no terminal, and its exit code is the verdict" {
 
     write_layout("pack.json", good_pack())
     expect run_command("pack.json --export --out out").exit_code == 0
-    expect exported("top.svg").contains("top face")
-      and exported("bottom.svg").contains("bottom face")
+    expect files_in("out")["pack-top.svg"].contains("top face")
+      and files_in("out")["pack-bottom.svg"].contains("bottom face")
 
     write_file("strict.csv", "60, 2")
     expect run_command("pack.json --export --out out --spacing strict.csv").exit_code == 1
-    expect exported("report.txt").contains("TOO CLOSE")
+    expect all_three_say("FAIL") and files_in("out")["pack-report.txt"].contains("TOO CLOSE")
     expect read_file("pack.json") == layout_file.encode(good_pack())
+  })
+}
+
+test "an export's files are the drawing's two pictures and its report" {
+  on_machine(() => {
+    spoil_an_exported_pack()
+    expect run_command(export_command).exit_code == 1
+    (files, found) = (files_in("out"), review_of(spoiled_pack()))
+    expect files["pack-top.svg"] == drawing.svg(found, :top, "pack")
+    expect files["pack-bottom.svg"] == drawing.svg(found, :bottom, "pack")
+    expect files["pack-report.txt"] == report.write(found, "pack")
   })
 }
 
@@ -102,10 +103,10 @@ test "a face that's above the table fails the export, and its plates don't becom
     write_layout("pack.json", row_of(20))
     write_file("team.csv", "60, 1")
     expect run_command("pack.json --export --out out --spacing team.csv").exit_code == 1
-    expect parts.all(part => exported(part).contains("FAIL"))
-    expect exported("report.txt").contains("2. Spacing: B1 to B11 is at 72 V, which is above")
-    expect exported("report.txt").contains("B10 B11")
-      and not exported("report.txt").contains("B1 B11")
+    expect all_three_say("FAIL")
+    text = files_in("out")["pack-report.txt"]
+    expect text.contains("2. Spacing: B1 to B11 is at 72 V, which is above")
+    expect text.contains("B10 B11") and not text.contains("B1 B11")
   })
 }
 
@@ -113,7 +114,7 @@ test "with no current set, the module passes and all three files say so" {
   on_machine(() => {
     write_layout("pack.json", example_module())
     press(start("pack.json --out out"), each("o", "llgo"), "PASS: exported")
-    expect parts.all(part => exported(part).contains("Current not checked"))
+    expect all_three_say("Current not checked")
   })
 }
 
@@ -123,7 +124,7 @@ test "a saved current fails the export, until there are lugs and the fold can ca
     first = start()
     press(first, "s\t\t\t\t\t\t60\t5\r", "3/3 Current: B4 carries 60 A")
     expect finish(first, "qy") == 0 and run_command(export_command).exit_code == 1
-    expect parts.all(part => exported(part).contains("FAIL") and exported(part).contains("60 A"))
+    expect all_three_say("FAIL") and all_three_say("60 A")
 
     second = start()
     press(second, "\tjgjjjgs\t\t\t\t\t\t\x1557.7\r", "PASS")
@@ -146,7 +147,7 @@ test "--cut adds a cutting file for each face, and leaves the other three as the
   on_machine(() => {
     write_layout("module.json", example_module())
     cut = run_command("module.json --export --cut --out out")
-    expect cut.exit_code == 0 and names_in("out").size == 5
+    expect cut.exit_code == 0 and files_in("out").size == 5
     expect cut.stdout == "PASS: exported both faces and out/module-report.txt, with cutting files\n"
     for (side, count) in [("top", 6), ("bottom", 7)] {
       file = cutting_file("module", side)
@@ -156,8 +157,8 @@ test "--cut adds a cutting file for each face, and leaves the other three as the
     plain = run_command("module.json --export --out plain")
     expect plain.exit_code == 0
     expect plain.stdout == "PASS: exported both faces and plain/module-report.txt\n"
-    expect names_in("plain") == ["module-bottom.svg", "module-report.txt", "module-top.svg"]
-    expect names_in("plain").all(name => read_file("plain/{name}") == read_file("out/{name}"))
+    expect files_in("plain").keys() == ["module-bottom.svg", "module-report.txt", "module-top.svg"]
+    expect files_in("plain").all((name, text) => read_file("out/{name}") == text)
   })
 }
 
@@ -168,13 +169,13 @@ test "with --cut, o cuts the drawing that's on the screen, and the option isn't 
     for (typed, setback, width) in [("\t", "1 mm", 31.0), ("+", "1.25 mm", 30.5)] {
       press(program, typed, "B1: 0 V, setback {setback}")
       press(program, "o", "cutting files")
-      expect names_in("out").size == 5
+      expect files_in("out").size == 5
       expect is_about(Bounds.of(cutting_file("module", "bottom").outlines[0]).width, width)
     }
 
     expect finish(program, "qy") == 0
     press(start("module.json --out later"), "o", "PASS: exported")
-    expect names_in("later").size == 3
+    expect files_in("later").size == 3
   })
 }
 
@@ -222,14 +223,14 @@ test "a failing drawing's cutting files don't stay beside a later PASS" {
   on_machine(() => {
     write_layout("pack.json", bolted_module(60))
     failed = run_command("{export_command} --cut")
-    expect failed.exit_code == 1 and names_in("out").size == 5
+    expect failed.exit_code == 1 and files_in("out").size == 5
     expect failed.stdout
       == "FAIL: exported both faces and out/pack-report.txt, with cutting files\n"
 
     write_layout("pack.json", good_pack())
     write_file("out/other-top-cut.svg", "another layout's")
     expect run_command(export_command).exit_code == 0
-    expect names_in("out")
+    expect files_in("out").keys()
       == ["other-top-cut.svg", "pack-bottom.svg", "pack-report.txt", "pack-top.svg"]
   })
 }
@@ -251,11 +252,11 @@ test "whatever was in the folder, an export mentions a removal just if a file ha
   on_machine(() => {
     write_layout("pack.json", row_of(2))
     write_file("out/other-top-cut.svg", "another layout's")
-    for part in parts_with_cut {
-      if each(false, true) { write_file("out/pack-{part}", "old") }
+    for name in all_names {
+      if each(false, true) { write_file("out/{name}", "old") }
     }
 
-    before = names_in("out")
+    before = files_in("out").keys()
     (cut, extra) = each(("", ""), ("--cut", ", with cutting files"))
     shown = if each(false, true) {
       editor = start("pack.json --out out {cut}")
@@ -265,7 +266,7 @@ test "whatever was in the folder, an export mentions a removal just if a file ha
       run_command("{export_command} {cut}").stdout
     }
 
-    ending = if before.all(name => names_in("out").has(name)) {
+    ending = if before.all(name => files_in("out").has(name)) {
       ""
     } else {
       "; old cutting files removed"
@@ -296,8 +297,8 @@ test "whatever an export writes, a table of that name is refused with no file to
     file = each("pack.json", "in/été 2.json.json", "pack")
     write_layout(file, row_of(2))
     expect run_command("'{file}' --export --cut --out trial").exit_code == 0
-    names = names_in("trial")
-    expect names.size >= parts_with_cut.size
+    names = files_in("trial").keys()
+    expect names.size >= all_names.size
 
     (folder, out) = each(("", ""), ("out/", "--out ./out/"), ("tables/", "--out out"))
     cut = each("", "--cut")
@@ -325,12 +326,12 @@ test "o says so if it couldn't export" {
 
 test "an export that can't start leaves the last one alone" {
   on_machine(() => {
-    _ = spoil_an_exported_pack()
-    earlier = parts.map(part => exported(part))
+    spoil_an_exported_pack()
+    earlier = files_in("out")
     write_file("team.csv", "60, 1")
     write_file(each("pack.json", "team.csv"), "shopping list")
     expect run_command("{export_command} --spacing team.csv").exit_code == 2
-    expect parts.map(part => exported(part)) == earlier
+    expect files_in("out") == earlier
   })
 }
 
@@ -345,116 +346,86 @@ test "an export that fails says so, and leaves no earlier report" {
   })
 }
 
-test "a part that can't be replaced doesn't leave an old PASS in the others" {
+test "an old file that can't be removed stops the export, and leaves no old PASS in the others" {
   on_machine(() => {
     write_layout("pack.json", good_pack())
-    blocked = each(parts)
-    for part in parts {
-      write_file(
-        if part == blocked { "out/pack-{part}/in-the-way" } else { "out/pack-{part}" },
-        "PASS",
-      )
-    }
-
-    refused = run_command(export_command)
-    expect refused.exit_code == 2 and refused.stderr.contains("pack-{blocked}")
-    expect parts.filter(part => exported(part) != "") == []
-  })
-}
-
-test "a cutting file that can't be removed stops the export, and leaves no old part" {
-  on_machine(() => {
-    write_layout("pack.json", good_pack())
-    blocked = each("top-cut.svg", "bottom-cut.svg")
-    write_file("out/pack-{blocked}/in-the-way", "")
-    for part in parts_with_cut {
-      if part != blocked { write_file("out/pack-{part}", "old") }
+    old_names = each(plain_names, all_names)
+    blocked = each(old_names)
+    for name in old_names {
+      write_file(if name == blocked { "out/{name}/in-the-way" } else { "out/{name}" }, "PASS")
     }
 
     refused = run_command("{export_command} {each("", "--cut")}")
-    expect refused.exit_code == 2 and refused.stderr.contains("pack-{blocked}")
-    expect names_in("out") == ["pack-{blocked}/in-the-way"]
+    expect refused.exit_code == 2 and refused.stderr.contains(blocked)
+    expect files_in("out").keys() == ["{blocked}/in-the-way"]
   })
 }
 
 test "a cutting file that can't be looked at doesn't leave an old PASS" {
   on_machine(() => {
-    _ = spoil_an_exported_pack()
+    spoil_an_exported_pack()
     main_host().edit_disk((edit disk) => disk.denied = ["out/pack-top-cut.svg"])
-    expect run_command(export_command).exit_code == 2 and names_in("out") == []
+    expect run_command(export_command).exit_code == 2 and files_in("out").is_empty()
   })
 }
 
 test "an export to a full disk leaves no old PASS" {
   on_machine(() => {
-    _ = spoil_an_exported_pack()
-    for part in parts { write_file("out/pack-{part}", "PASS") }  // Removing these frees no room.
+    spoil_an_exported_pack()
+    for name in plain_names { write_file("out/{name}", "PASS") }  // Removing these frees no room.
     main_host().edit_disk((edit disk) => disk.free_bytes = 0)
     expect run_command(export_command).exit_code == 2
-    expect parts.filter(part => exported(part) != "") == []
+    expect files_in("out").is_empty()
   })
 }
 
-test "an export that's cut off never mixes old parts with new ones" {
+test "an export that's cut off never mixes old files with new ones" {
   on_machine(() => {
-    wanted = spoil_an_exported_pack()
-    earlier = parts.map(part => exported(part))
-    exit_code = simulate(() => run_command(export_command).exit_code)
-
-    left = parts.filter_map(part => read_file("out/pack-{part}"))
-    expect left.all(text => wanted.has(text)) or left.all(text => earlier.has(text))
-    expect exit_code != 0
-    if exit_code == 1 or exported("report.txt").contains("FAIL") { expect left == wanted }
-  })
-}
-
-test "an export that's cut off never leaves an old cutting file among new parts" {
-  on_machine(() => {
-    write_layout("pack.json", row_of(2))
-    expect run_command("{export_command} --cut").exit_code == 0
-    write_layout("pack.json", row_of(3))
-    cut = each("", "--cut")
-    expect run_command("pack.json --export --out trial {cut}").exit_code == 0
-    (earlier, wanted) = (parts_in("out"), parts_in("trial"))
+    (before, was_cut, drawn, cut, verdict_code) = each(
+      (good_pack(), "", spoiled_pack(), "", 1),
+      (row_of(2), "--cut", row_of(3), "", 0),
+      (row_of(2), "--cut", row_of(3), "--cut", 0),
+    )
+    write_layout("pack.json", before)
+    expect run_command("{export_command} {was_cut}").exit_code == 0
+    write_layout("pack.json", drawn)
+    expect run_command("pack.json --export --out trial {cut}").exit_code == verdict_code
+    (earlier, wanted) = (files_in("out"), files_in("trial"))
 
     exit_code = simulate(() => run_command("{export_command} {cut}").exit_code)
-    left = parts_in("out")
-    expect left.all(text => wanted.has(text)) or left.all(text => earlier.has(text))
-    if exit_code == 0 or wanted.has(exported("report.txt")) { expect left == wanted }
+    var left = files_in("out")
+
+    // A save that's cut off may leave a temporary file.
+    left.retain((name, _) => all_names.has(name))
+    expect [earlier, wanted].any(whole => left.all((name, text) => whole.get(name) == text))
+    if left.get("pack-report.txt") == wanted["pack-report.txt"] { expect left == wanted }
+    if exit_code is 0 | 1 { expect exit_code == verdict_code and left == wanted }
   })
 }
 
 // Two exports run at once.
 
-test "two exports at once leave the whole of one or the other" {
+test "two exports at once leave the whole of one or the other, and nothing else" {
   on_machine(() => {
     write_layout("pack.json", good_pack())
-    write_file("strict.csv", "60, 2")
-    commands: List<Text> = [export_command, "{export_command} --spacing strict.csv"]
-    exit_codes =
-      simulate(only: [], () => tasks.map(commands, command => run_command(command).exit_code))
-    expect exit_codes == [0, 1]
-    expect ["PASS", "FAIL"].any(verdict => parts.all(part => exported(part).contains(verdict)))
-  })
-}
-
-test "two exports at once leave cutting files just if the last one wrote them" {
-  on_machine(() => {
     write_layout("a/pack.json", row_of(2))
     write_layout("b/pack.json", row_of(3))
-    commands: List<Text> = [
-      "a/pack.json --export --cut",
-      "b/pack.json --export {each("", "--cut")}",
-    ]
+    write_file("strict.csv", "60, 2")
+    (commands, verdict_codes) = each<(List<Text>, List<Int>)>(
+      (["pack.json", "pack.json --spacing strict.csv"], [0, 1]),
+      (["a/pack.json --cut", "b/pack.json"], [0, 0]),
+      (["a/pack.json --cut", "b/pack.json --cut"], [0, 0]),
+    )
     for index, command in commands {
-      expect run_command("{command} --out alone{index}").exit_code == 0
+      expect run_command("{command} --export --out alone{index}").exit_code == verdict_codes[index]
     }
 
     exit_codes = simulate(only: [], () => {
-      tasks.map(commands, command => run_command("{command} --out out").exit_code)
+      tasks.map(commands, command => run_command("{command} --export --out out").exit_code)
     })
 
-    expect exit_codes == [0, 0] and [parts_in("alone0"), parts_in("alone1")].has(parts_in("out"))
+    expect exit_codes == verdict_codes
+    expect [files_in("alone0"), files_in("alone1")].has(files_in("out"))
   })
 }
 

@@ -41,8 +41,15 @@ pub fn cells_in(path: Str) -> Int? { layout_file.decode(try read_file(path)).cel
 
 pub fn files_on_disk() -> Map<Text, List<u8>> { main_host().edit_disk((edit disk) => disk.files) }
 
-pub fn names_in(folder: Str) -> List<Text> {
-  files_on_disk().keys().filter_map(path => Text(try path.strip_prefix("{folder}/"))).sorted()
+// The text of each file in the folder, by its name, in order.
+pub fn files_in(folder: Str) -> Map<Text, Text> {
+  var files = Map<Text, Text>()
+  for path in files_on_disk().keys().sorted() {
+    name = path.strip_prefix("{folder}/") else continue
+    files[name] = read_file(path) else panic("{path} was just listed")
+  }
+
+  files
 }
 
 test "a layout that we may not read isn't taken for a new one" {

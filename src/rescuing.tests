@@ -2,7 +2,7 @@
 import server/scenarios { read_file, write_file }
 import ./grid { Spot }
 import ./layout_file
-import ./main { cells_in, finish, names_in, on_machine, press, start, write_layout }
+import ./main { cells_in, files_in, finish, on_machine, press, start, write_layout }
 import ./sketch { good_pack }
 
 with scenarios
@@ -126,7 +126,6 @@ test "editors that stop together each get a whole copy, in whatever order they r
 
     wanted = List.filled_by(count, index => drawing_of_editor(index)) + ["an earlier copy"]
     expect read_file("{usable}/pack-unsaved-2.json") == "an earlier copy"
-    expect names_in(usable).filter_map(name => read_file("{usable}/{name}")).sorted()
-      == wanted.sorted()
+    expect files_in(usable).values().sorted() == wanted.sorted()
   })
 }
