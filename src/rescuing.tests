@@ -2,8 +2,8 @@
 import server/scenarios { read_file, write_file }
 import ./grid { Spot }
 import ./layout_file
-import ./main { cells_in, files_in, finish, on_machine, press, start, write_layout }
-import ./sketch { good_pack }
+import ./main { cells_in, files_in, files_on_disk, finish, on_machine, press, start, write_layout }
+import ./sketch { example_file, good_pack }
 
 with scenarios
 
@@ -30,6 +30,33 @@ test "Ctrl-C makes a copy just when the drawing differs from the saved one" {
     press(program, "xw", "Saved.")
     expect finish(program, "{typed}\x03") == 130
     expect cells_in("pack.json") == 11 and cells_in("pack-unsaved-1.json") == copied
+  })
+}
+
+test "a table from --spacing isn't rescued by itself, but it's in the copy after an edit" {
+  on_machine(() => {
+    write_file("module.json", example_file)
+    write_file("t.csv", "60, 1")
+    before = files_on_disk()
+    unedited = start("module.json --spacing t.csv")
+    for words in ["PASS", "module*"] { press(unedited, "", words) }
+    expect finish(unedited, "\x03") == 130 and files_on_disk() == before
+
+    expect finish(start("module.json --spacing t.csv"), "x\x03") == 130
+    expect cells_in("module-unsaved-1.json") == 35
+    expect read_file("module-unsaved-1.json")?.contains(`"spacing_table": "60, 1"`) == true
+  })
+}
+
+test "SIGQUIT keeps the changes in a copy, and then ends the program" {
+  on_machine(() => {
+    write_file("module.json", example_file)
+    program = start("module.json")
+    press(program, "x", "35 cells")
+    program.signal(:quit)
+    expect finish(program, "") == 131  // as a shell reports SIGQUIT
+    expect cells_in("module-unsaved-1.json") == 35
+      and files_on_disk()["module.json"] == example_file
   })
 }
 

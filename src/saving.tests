@@ -1,8 +1,8 @@
 // Saving a drawing and quitting, through the real main.
-import server/scenarios { becomes_true, main_host, read_file, write_file }
+import server/scenarios { becomes_true, main_host, read_file, remove_file, write_file }
 import ./layout_file
-import ./main { cells_in, finish, on_machine, press, screen, start, write_layout }
-import ./sketch { good_pack }
+import ./main { cells_in, files_on_disk, finish, on_machine, press, screen, start, write_layout }
+import ./sketch { example_file, good_pack }
 
 with scenarios
 
@@ -63,6 +63,17 @@ test "a file is saved again and again, until someone else changes it" {
     write_file("pack.json", "a colleague's")
     press(program, "lxw", "Someone else changed")
     expect read_file("pack.json") == "a colleague's" and cells_in("pack-unsaved-1.json") == 9
+  })
+}
+
+test "a file that's been deleted is saved again, with no copy" {
+  on_machine(() => {
+    write_file("module.json", example_file)
+    program = start("module.json")
+    press(program, "x", "35 cells")
+    remove_file("module.json")
+    press(program, "w", "Saved.")
+    expect cells_in("module.json") == 35 and files_on_disk().keys() == ["module.json"]
   })
 }
 

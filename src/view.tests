@@ -1,7 +1,9 @@
 // A Session runs the view with no terminal.
 import ./layout { Layout }
 import ./layout_file
-import ./sketch { bolted_module, example_module, folded_pack, good_pack, rated, row_of }
+import ./sketch {
+  bolted_module, example_as_it_comes, example_module, folded_pack, good_pack, rated, row_of,
+}
 import ./spacing_table { SpacingTable }
 
 fn screen_of(take start: Layout, typed: Str, size: (Int, Int) = (80, 24)) -> Text {
@@ -11,6 +13,17 @@ fn screen_of(take start: Layout, typed: Str, size: (Int, Int) = (80, 24)) -> Tex
 }
 
 fn screen_after(typed: Str) -> Text { screen_of(Layout.new(), typed) }
+
+fn example_after(typed: Str) -> Text { screen_of(example_as_it_comes(), typed) }
+
+test "the keypad moves diagonally, by its digits or its other keys, and stops at the edge" {
+  (down_right, up_right, up_left, down_left) =
+    each(("3", "9", "7", "1"), ("\x1b[6~", "\x1b[5~", "\x1b[H", "\x1b[F"))
+  typed = [down_right, down_right, up_right, up_left, down_left, down_left, down_left]
+  for index, spot in ["r2c1", "r3c2", "r2c2", "r1c2", "r2c1", "r3c1", "r3c1"] {
+    expect example_after(typed[..index + 1].join("")).contains("{spot}  T1:")
+  }
+}
 
 test "cells are placed, flipped and removed at the cursor" {
   expect screen_after("clClcflcx").contains("(+)   (-)   (-)  > · ")
@@ -22,6 +35,11 @@ test "a marked block is changed all at once" {
   expect screen.contains("  1  (+)   (+)   (+)") and screen.contains("  2     (+)   (+)  >(+)")
 }
 
+test "Esc or a second v drops the block" {
+  screen = example_after(each("vll\x1bx", "vllvx"))
+  expect screen.contains("35 cells: 12S of 2 to 3 cells, 43.2 V") and screen == example_after("llx")
+}
+
 test "the bottom face shows the cells' other ends" {
   screen = screen_after("clC\t")
   expect screen.contains("Bottom face") and screen.contains("(-)  >(+)")
@@ -31,6 +49,12 @@ test "the bottom face shows the cells' other ends" {
 test "a wide screen shows both faces" {
   screen = screen_of(Layout.new(), "c", (120, 24))
   expect screen.contains(">(+)") and screen.contains(">(-)")
+}
+
+test "both faces need 100 columns" {
+  (columns, has_both) = each((99, false), (100, true))
+  screen = screen_of(example_as_it_comes(), "", (columns, 24))
+  expect screen.contains("Top face") and screen.contains("Bottom face") == has_both
 }
 
 test "edits are undone and redone, and one that changes nothing isn't a step" {
@@ -146,6 +170,14 @@ test "a wall that's too close is doubled" {
   expect screen_of(drawn, "").contains("║")
 }
 
+test "= cuts a plate back as + does, and with no problem left, n stays where it is" {
+  mended = example_after("n==")
+  expect mended == example_after("n++")
+  expect mended.contains("PASS") and mended.contains("r3c1  B1: 0 V, setback 1 mm")
+  screen = example_after("n==n")
+  expect screen.contains("r3c1  B1:") and screen.contains("There are no problems.")
+}
+
 test "a setback that's out of range is refused" {
   screen = screen_of(good_pack(), "--")
   expect screen.contains("Not changed: a setback has to be") and screen.contains("setback 0.25 mm")
@@ -155,6 +187,13 @@ test "a setback that's out of range is refused" {
 test "t moves a plate's tap to the cursor" {
   screen = screen_of(good_pack(), "jlt")
   expect screen.contains(">(-)◆") and screen.contains("tap V1 at r2c2") and screen.count("◆") == 2
+}
+
+test "t says what it did, and a second t leaves the drawing as it was" {
+  expect example_after("jlt").contains("T1's tap is fixed here.")
+  screen = example_after("jltt")
+  expect screen.contains("T1's tap is placed for you again.") and screen.contains("tap V1 at r1c1")
+  expect not screen.contains("pack*")
 }
 
 test "the pen and t work on the face that's shown" {
