@@ -1,13 +1,10 @@
 #!/usr/bin/env python3
 """Stops several editors at once, on real terminals and a real disk, and looks for each one's copy."""
-import fcntl
 import json
-import os
-import pty
-import select
-import subprocess
-import termios
+from contextlib import ExitStack
 from pathlib import Path
+
+from editor import Editor, hang_up, terminate
 
 RUNS = 10
 CELLS = "+-+-+-"
@@ -24,41 +21,10 @@ LAYOUT = {
 }
 
 
-def wait_for(terminal, text):
-    shown = b""
-    while text not in shown:
-        assert select.select([terminal], [], [], 30)[0], f"it didn't show {text}"
-        shown += os.read(terminal, 65536)
-
-
 def start(folder, index):
     (folder / f"v{index}").mkdir()
     (folder / f"v{index}/module.json").write_text(json.dumps(LAYOUT))
-    terminal, far_end = pty.openpty()
-    program = subprocess.Popen(
-        [os.environ["PROGRAM"], f"v{index}/module.json", "--out", "out"],
-        stdin=far_end,
-        stdout=far_end,
-        stderr=far_end,
-        cwd=folder,
-        env={"TERM": "xterm", "HOME": str(folder / "home")},
-        start_new_session=True,
-        preexec_fn=lambda: fcntl.ioctl(0, termios.TIOCSCTTY, 0),
-    )
-    os.close(far_end)
-    return program, terminal
-
-
-def hang_up(editors):
-    for _, terminal in editors:
-        os.close(terminal)
-
-
-def terminate(editors):
-    for program, _ in editors:
-        program.terminate()
-    for _, terminal in editors:
-        wait_for(terminal, b"unsaved")
+    return Editor(f"v{index}/module.json", "--out", "out", folder=folder, HOME=str(folder / "home"))
 
 
 def check(name, count, stop, in_the_way, rescue_folder):
@@ -68,20 +34,13 @@ def check(name, count, stop, in_the_way, rescue_folder):
     earlier = folder / in_the_way
     earlier.parent.mkdir(exist_ok=True)
     earlier.write_text("an earlier file")
-    editors = []
-    try:
-        for index in range(count):
-            editors.append(start(folder, index))
-        for index, (_, terminal) in enumerate(editors):
-            wait_for(terminal, b"face")
-            os.write(terminal, b"l" * index + b"x")
-            wait_for(terminal, b"*")
+    with ExitStack() as running:
+        editors = [running.enter_context(start(folder, index)) for index in range(count)]
+        for index, editor in enumerate(editors):
+            editor.wait_for(b"face")
+            editor.press(b"l" * index + b"x")
+            editor.wait_for(b"*")
         stop(editors)
-        for program, _ in editors:
-            program.wait(20)
-    finally:
-        for program, _ in editors:
-            program.kill()
 
     assert earlier.read_text() == "an earlier file"
     copies = [file for file in (folder / rescue_folder).iterdir() if file != earlier]
