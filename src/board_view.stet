@@ -220,13 +220,9 @@ fn draw_narrow_necks(edit frame: Frame, edit signs: Signs, window: Window, state
   }
 }
 
-// A drawing that's half done is full of problems, so this only flags reversed cells, overfull
-// shorts, narrow gaps, problems of current and the problem that the user has gone to.
 fn flag_problems(edit frame: Frame, window: Window, state: App, side: Side) {
   for index, each in state.review.problems {
-    is_flagged = each.kind is :reversed_cell | :spacing | :current
-      or each.is_overfull_short
-      or index == state.shown_problem
+    is_flagged = each.kind.is_always_flagged or index == state.shown_problem
     if not is_flagged or each.side == side.other() { continue }
     for spot in each.spots.filter(spot => window.block().has(spot)) {
       frame.put(window.x(spot.across()) + 2, window.y(spot.row) + 1, "!", alarm)

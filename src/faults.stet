@@ -103,10 +103,9 @@ fn shorts(island: Island, links: Links, parallel: Int) -> List<Problem> {
   if not opposed.is_empty() {
     return opposed.map(link => {
       Problem {
-        kind: :short,
+        kind: if link.is_overfull_short(parallel) { :overfull_short } else { :short },
         detail: "the cells between {link.from} and {link.to} face both ways",
         spots: link.spots(),
-        is_overfull_short: link.is_overfull_short(parallel),
       }
     })
   }

@@ -1,7 +1,9 @@
 import ./design { Count, Design }
 import ./grid { Direction }
 import ./layout { Side }
-import ./sketch { Doodle, Place, at, example_as_it_comes, good_pack, is_in_overfull_short, sketch }
+import ./sketch {
+  Doodle, Place, at, example_as_it_comes, good_pack, is_in_overfull_short, problems_of, sketch,
+}
 
 fn problems_in(take drawn: Layout, series: Count = 4, parallel: Count = 3) -> List<Text> {
   drawn.set_design(Design { series, parallel })
@@ -43,6 +45,15 @@ test "joining two plates by mistake doesn't get their cells called reversed" {
   drawn.flip_cells([at("r5c5")])
   expect problems_in(drawn, 12, 3).filter(line => line.starts_with("Reversed"))
     == ["Reversed cell: r5c5 faces against the other cells"]
+}
+
+test "shorts are listed in the order that they're found, overfull or not" {
+  (from, to, flipped) = each(("r1c2", "r1c3", "r5c5"), ("r5c4", "r5c5", "r1c2"))
+  var drawn = example_as_it_comes()
+  drawn.extend_plate(:top, at(from), at(to))
+  drawn.flip_cells([at(flipped)])
+  expect problems_of(drawn)[..2]
+    == ["B2 and T1", "B7 and T5"].map(plates => "Short: the cells between {plates} face both ways")
 }
 
 fn listed_as_reversed(drawn: Layout) -> List<Spot> {

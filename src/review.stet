@@ -72,7 +72,7 @@ pub fn Review.of(take drawn: Frozen<Layout>) -> Review {
     faults.find(drawn.value, found)
       + clearance.problems(clearances, above_table, drawn.value)
       + (loads?.problems(drawn.value) else [])
-  ).sorted_by(each => Int(each.kind))
+  ).sorted_by(each => each.kind.rank)
 
   // Each of these would also be a problem. Asking again is what lets the verdict be proved.
   passes = problems.is_empty()

@@ -79,7 +79,8 @@ fn compare_with_model(drawn: Layout) -> Bool {
   cells = connected_cells(drawn)
   kinds = found.problems.map(each => each.kind)
   expect found.passes == model_passes(drawn) and found.passes == kinds.is_empty()
-  expect kinds.has(:short) == drawn.plate_ids().any(id => is_shorted(id, cells))
+  expect kinds.any(kind => kind is :short | :overfull_short)
+    == drawn.plate_ids().any(id => is_shorted(id, cells))
   expect kinds.count(kind => kind is :unconnected_cell) == drawn.cells.size - cells.size
   for id in drawn.plate_ids() { expect found.circuit.level(id) == model_level(id, cells) }
   found.passes
