@@ -3,7 +3,6 @@ import tasks
 import server/scenarios { main_host, read_file, run_command, start_command, write_file }
 import ./cutter { Bounds, CuttingFile, is_about }
 import ./design { Design }
-import ./drawing
 import ./layout { Layout }
 import ./layout_file
 import ./main { files_in, files_on_disk, finish, on_machine, press, screen, start, write_layout }
@@ -12,6 +11,7 @@ import ./sketch {
   Doodle, at, bolted_module, example_as_it_comes, example_module, good_pack, rated, review_of,
   row_of, sketch,
 }
+import ./svg
 
 with scenarios
 
@@ -92,8 +92,8 @@ test "an export's files are the drawing's two pictures and its report" {
     spoil_an_exported_pack()
     expect run_command(export_command).exit_code == 1
     (files, found) = (files_in("out"), review_of(spoiled_pack()))
-    expect files["pack-top.svg"] == drawing.svg(found, :top, "pack")
-    expect files["pack-bottom.svg"] == drawing.svg(found, :bottom, "pack")
+    expect files["pack-top.svg"] == svg.picture(found, :top, "pack")
+    expect files["pack-bottom.svg"] == svg.picture(found, :bottom, "pack")
     expect files["pack-report.txt"] == report.write(found, "pack")
   })
 }

@@ -1,6 +1,6 @@
 // layout_board FILE
 //
-// Edits the layout in FILE on the terminal, or with --export, just writes its drawings and report.
+// Edits the layout in FILE on the terminal, or with --export, just writes its pictures and report.
 import cli
 import io
 import screen_io { ScreenIo }

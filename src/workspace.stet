@@ -1,12 +1,12 @@
 // The files that belong to one layout.
 import io
 import settings
-import ./drawing
 import ./layout { Layout, Side }
 import ./layout_file
 import ./report
 import ./review { Review }
 import ./spacing_table { SpacingTable }
+import ./svg
 
 pub data Failure { message: Text }
 
@@ -155,7 +155,7 @@ pub fn Workspace.export(self, found: Review) -> Text fails Failure {
       and has_cutting_file(@part("bottom-cut.svg"), found, :bottom)
   }
 
-  claim if not @wants_cutting_files { drawing.cutting_svg never called }
+  claim if not @wants_cutting_files { svg.cutting_file never called }
   claim never uses files except [io.make_folders, io.lock, io.exists, io.remove, io.save]
 
   [top, bottom, top_cut, bottom_cut, connections] = @parts()
@@ -172,11 +172,11 @@ pub fn Workspace.export(self, found: Review) -> Text fails Failure {
     }
 
     remove_all(old_files)
-    io.save(top, drawing.svg(found, :top, @name))
-    io.save(bottom, drawing.svg(found, :bottom, @name))
+    io.save(top, svg.picture(found, :top, @name))
+    io.save(bottom, svg.picture(found, :bottom, @name))
     if @wants_cutting_files {
-      io.save(top_cut, drawing.cutting_svg(found, :top))
-      io.save(bottom_cut, drawing.cutting_svg(found, :bottom))
+      io.save(top_cut, svg.cutting_file(found, :top))
+      io.save(bottom_cut, svg.cutting_file(found, :bottom))
     }
 
     io.save(connections, report.write(found, @name))
@@ -211,7 +211,7 @@ fn Workspace.part(self, ending: Str) -> Path { "{@folder}/{@name}-{ending}" }
 spec fn was_removed(path: Path) -> Bool { io.remove(path, _) returned _ }
 
 spec fn has_cutting_file(path: Path, found: Review, side: Side) -> Bool {
-  io.save(path, drawing.cutting_svg(found, side), _) returned _
+  io.save(path, svg.cutting_file(found, side), _) returned _
 }
 
 // This goes on past a file that can't be removed, since the others may say PASS.

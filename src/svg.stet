@@ -34,7 +34,7 @@ fn Sheet.size(self) -> (Text, Text) {
   (mm(width), mm(@height + (heading_height + margin) * @pitch))
 }
 
-pub fn svg(found: Review, side: Side, name: Str) -> Text {
+pub fn picture(found: Review, side: Side, name: Str) -> Text {
   sheet = Sheet.of(found.layout, side)
   plates = found.layout.plate_ids().filter(id => id.side == side)
   cells = found.layout.cells.keys().sorted()
@@ -59,7 +59,7 @@ pub fn svg(found: Review, side: Side, name: Str) -> Text {
 
 // Just the plates' edges, where the picture has them, since a cutter follows all that's drawn. So
 // the verdict goes in the title, which isn't drawn.
-pub fn cutting_svg(found: Review, side: Side) -> Text {
+pub fn cutting_file(found: Review, side: Side) -> Text {
   // Each of the face's plates is drawn once.
   claim Sheet.edges.calls.size == found.layout.face(side).plates.size
   claim every plate in found.layout.face(side).plates { Sheet.edges(_, plate) called }

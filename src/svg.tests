@@ -4,7 +4,7 @@ import ./design { Design, Millimeters }
 import ./sketch { Doodle, bolted_module, example_module, folded_pack, good_pack, review_of, sketch }
 import ./spacing_table { SpacingTable }
 
-fn picture(drawn: Layout, side: Side) -> Text { svg(review_of(drawn), side, "a<b") }
+fn picture_of(drawn: Layout, side: Side) -> Text { picture(review_of(drawn), side, "a<b") }
 
 // The text between the tags of each label, from left to right.
 fn labels(source: Str, wanted: fn(Str) -> Bool) -> List<Text> {
@@ -21,7 +21,7 @@ fn labels(source: Str, wanted: fn(Str) -> Bool) -> List<Text> {
 }
 
 test "each face has every cell, its own plates and taps, the count and the verdict" {
-  (top, bottom) = (picture(good_pack(), :top), picture(good_pack(), :bottom))
+  (top, bottom) = (picture_of(good_pack(), :top), picture_of(good_pack(), :bottom))
   for source in [top, bottom] {
     expect source.count("<circle") == 12 and source.contains("a&lt;b")
     expect source.contains("PASS: 12 cells (6 upright, 6 flipped), 4S3P, 14.4 V")
@@ -33,42 +33,43 @@ test "each face has every cell, its own plates and taps, the count and the verdi
 }
 
 test "the bottom face is mirrored, and shows the other ends" {
-  expect labels(picture(good_pack(), :bottom), words => words.starts_with("B"))
+  expect labels(picture_of(good_pack(), :bottom), words => words.starts_with("B"))
     == ["B3 14.4 V", "B2 7.2 V", "B1 0 V"]
 
   drawn = sketch("++-", "", "")
-  expect labels(picture(drawn, :top), words => words == "+" or words == "−") == ["+", "+", "−"]
-  expect labels(picture(drawn, :bottom), words => words == "+" or words == "−") == ["+", "−", "−"]
+  expect labels(picture_of(drawn, :top), words => words == "+" or words == "−") == ["+", "+", "−"]
+  expect labels(picture_of(drawn, :bottom), words => words == "+" or words == "−")
+    == ["+", "−", "−"]
 }
 
 test "a gap that fails is marked on its own face, and both faces say FAIL" {
   var drawn = folded_pack()
   drawn.set_spacing(SpacingTable.parse("21.6, 1; 30, 2"))
-  (top, bottom) = (picture(drawn, :top), picture(drawn, :bottom))
+  (top, bottom) = (picture_of(drawn, :top), picture_of(drawn, :bottom))
   expect top.count("<line") == 0 and bottom.count("<line") == 1
   expect top.contains("FAIL") and bottom.contains("FAIL")
 }
 
 test "both faces say what current was judged by, or that it wasn't" {
   side = each(Side.all)
-  expect picture(example_module(), side).contains(">Current not checked<")
+  expect picture_of(example_module(), side).contains(">Current not checked<")
 
   var drawn = bolted_module(60)
-  expect picture(drawn, side).contains(">Peak current 60 A, plate rating 5 A/mm. A dashed")
+  expect picture_of(drawn, side).contains(">Peak current 60 A, plate rating 5 A/mm. A dashed")
   drawn.flip_cells([Spot { row: 1, column: 1 }])
-  expect picture(drawn, side).contains("5 A/mm. Current not judged<")
+  expect picture_of(drawn, side).contains("5 A/mm. Current not judged<")
 }
 
 test "a neck is marked on its own face, and only if it fails" {
   (peak, side) = (each<design.PeakCurrent>(57.7, 57.71), each(Side.all))
-  expect Picture.read(picture(bolted_module(peak), side)).dashed_lines.size
+  expect Picture.read(picture_of(bolted_module(peak), side)).dashed_lines.size
     == if peak > 57.7 and side is :bottom { 1 } else { 0 }
 }
 
 // The rest of this file measures the pictures and cutting files, since plates are cut from them.
 
-fn cutting_file(drawn: Layout, side: Side) -> CuttingFile {
-  CuttingFile.read(cutting_svg(review_of(drawn), side))
+fn cutting_file_of(drawn: Layout, side: Side) -> CuttingFile {
+  CuttingFile.read(cutting_file(review_of(drawn), side))
 }
 
 // A picture, with where the grid lies on it. `origin` is worked out from the cells that it shows.
@@ -76,7 +77,7 @@ data Measured { picture: Picture, side: Side, pitch: F64, origin: cutter.Point }
 
 fn Measured.of(drawn: Layout, side: Side) -> Measured {
   var sheet = Measured {
-    picture: Picture.read(picture(drawn, side)),
+    picture: Picture.read(picture_of(drawn, side)),
     side,
     pitch: F64(drawn.design.pitch),
     origin: cutter.Point { x: 0.0, y: 0.0 },
@@ -194,7 +195,7 @@ fn Measured.check_metal(self, drawn: Layout) {
 // The cutting file has the picture's sheet and verdict, and just the cuts that `check_metal`
 // measured.
 fn Measured.check_cutting_file(self, drawn: Layout) {
-  file = cutting_file(drawn, @side)
+  file = cutting_file_of(drawn, @side)
   expect file.width == @picture.width and file.height == @picture.height
   expect file.title == @picture.labels.first_where(label => label.words.contains("upright"))?.words
   cuts = file.outlines.flat_map(each => each)
@@ -329,14 +330,14 @@ test "any drawing is drawn to scale, and no gap is narrower than its report says
 }
 
 test "the example's plates are cut where the pictures have them, with the bottom mirrored" {
-  t1 = Bounds.of(cutting_file(example_module(), :top).outlines[0])
+  t1 = Bounds.of(cutting_file_of(example_module(), :top).outlines[0])
   expect is_about(t1.left, 18.1) and is_about(t1.right, 72.1) and is_about(t1.height, 62.354)
 
-  b1 = Bounds.of(cutting_file(example_module(), :bottom).outlines[0])
+  b1 = Bounds.of(cutting_file_of(example_module(), :bottom).outlines[0])
   expect is_about(b1.left, 128.6) and is_about(b1.right, 159.6) and is_about(b1.height, 61.199)
 }
 
 test "a face with no plates has nothing to cut" {
   drawn = each(Layout.new(), sketch("+-", "", "aa"))
-  expect cutting_file(drawn, :top).outlines == []
+  expect cutting_file_of(drawn, :top).outlines == []
 }
