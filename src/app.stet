@@ -73,7 +73,12 @@ pub fn App.set_saved(edit self, take saved: Frozen<Layout>?) {
   @is_modified = @saved != @review.layout
 }
 
-pub fn App.has_been_edited(self) -> Bool { not @past.is_empty() or not @future.is_empty() }
+// Whether stopping now would lose any of the user's work. Being modified isn't enough: a table from
+// --spacing modifies the layout before any key is pressed, and it's still in its own file. Nor is a
+// history, since its edits may have been saved or undone.
+pub fn App.has_unsaved_edits(self) -> Bool {
+  @is_modified and not (@past.is_empty() and @future.is_empty())
+}
 
 pub fn App.layout(self) -> read Layout { @review.layout.value }
 

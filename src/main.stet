@@ -85,7 +85,7 @@ fn run_on_screen(edit session: Session) -> ui.Ending fails Failure {
 
 // Nobody was asked about these changes, so they go beside the file and not over it.
 fn rescue(session: Session) {
-  if not session.app.is_modified or not session.app.has_been_edited() { return }
+  if not session.app.has_unsaved_edits() { return }
   place = session.files.save_copy(session.app.layout()) catch e {
     Console.print(layout_file.encode(session.app.layout()))
     fail Failure { message: "the unsaved layout is printed above. {e}" }
