@@ -178,7 +178,7 @@ fn expect_every_label_and_warning(drawn: Layout, cursor: Spot, size: (Int, Int))
       }
     }
 
-    for neck in state.review.current?.narrow_necks() else [] {
+    for neck in state.review.loads?.narrow_necks() else [] {
       if neck.plate.side == side { board.expect_sign(neck.joins, "╌╎") }
     }
   }

@@ -1,9 +1,9 @@
 import ./sketch { good_pack, sketch }
 
 fn levels_of(drawn: Layout) -> Text {
-  found = Circuit.of(drawn)
+  circuit = Circuit.of(drawn)
   drawn.plate_ids()
-    .map(id => if found.level(id) is some(level) { "{id}={level}" } else { "{id}=?" })
+    .map(id => if circuit.level(id) is some(level) { "{id}={level}" } else { "{id}=?" })
     .join(" ")
 }
 

@@ -16,23 +16,23 @@ pub data Clearance { pair: Pair, volts: Volts?, outcome: Outcome }
 pub data Span { first: PlateId, second: PlateId, volts: Volts }
 
 // The table allows this gap, for the difference between the two plates' levels.
-spec fn allows(drawn: Layout, found: Circuit, first: PlateId, second: PlateId, gap: Int) -> Bool {
-  found.level(first) is some(a)
-    and found.level(second) is some(b)
+spec fn allows(drawn: Layout, circuit: Circuit, first: PlateId, second: PlateId, gap: Int) -> Bool {
+  circuit.level(first) is some(a)
+    and circuit.level(second) is some(b)
     and drawn.spacing.allows(drawn.design.cell_volts.units * max(a - b, b - a), gap)
 }
 
-pub spec fn is_allowed(pair: Pair, drawn: Layout, found: Circuit) -> Bool {
-  allows(drawn, found, pair.first, pair.second, pair.gap.units)
+pub spec fn is_allowed(pair: Pair, drawn: Layout, circuit: Circuit) -> Bool {
+  allows(drawn, circuit, pair.first, pair.second, pair.gap.units)
 }
 
 // Take any two plates on a face, and any tile of each. Either the table allows the gap there, or
 // the tiles are more than a pitch apart, and farther than any of its rows asks for.
-pub spec fn is_well_spaced(drawn: Layout, found: Circuit) -> Bool {
+pub spec fn is_well_spaced(drawn: Layout, circuit: Circuit) -> Bool {
   every at: Meeting {
     if at.is_near(drawn, drawn.design.pitch.units)
         or (any row in drawn.spacing.rows { at.is_near(drawn, row.gap.units) }) {
-      allows(drawn, found, at.ours, at.theirs, at.gap(drawn))
+      allows(drawn, circuit, at.ours, at.theirs, at.gap(drawn))
     }
   }
 }
@@ -50,20 +50,20 @@ pub spec fn is_within_table(chain: [PlateId], drawn: Layout) -> Bool {
 }
 
 // The voltage that's listed for a gap is the difference between its two plates'.
-pub spec fn Clearance.has_own_voltage(self, drawn: Layout, found: Circuit) -> Bool {
+pub spec fn Clearance.has_own_voltage(self, drawn: Layout, circuit: Circuit) -> Bool {
   if @volts is some(volts) {
-    found.level(@pair.first) is some(a)
-      and found.level(@pair.second) is some(b)
+    circuit.level(@pair.first) is some(a)
+      and circuit.level(@pair.second) is some(b)
       and volts.units == drawn.design.cell_volts.units * max(a - b, b - a)
   }
 }
 
-pub fn judge(pair: Pair, drawn: Layout, found: Circuit) -> Clearance {
-  claim result.pair == pair and result.has_own_voltage(drawn, found)
+pub fn judge(pair: Pair, drawn: Layout, circuit: Circuit) -> Clearance {
+  claim result.pair == pair and result.has_own_voltage(drawn, circuit)
   claim (result.outcome is :wide_enough(_))
-    == (found.are_joined(pair.first, pair.second) and is_allowed(pair, drawn, found))
+    == (circuit.are_joined(pair.first, pair.second) and is_allowed(pair, drawn, circuit))
 
-  volts = volts_between(pair, drawn, found)
+  volts = volts_between(pair, drawn, circuit)
     else return Clearance { pair, volts: none, outcome: :unjudged }
   outcome: Outcome = match drawn.spacing.required_gap(volts) {
     some(needed) => if needed <= pair.gap { :wide_enough(needed) } else { :too_narrow(needed) }
@@ -73,9 +73,9 @@ pub fn judge(pair: Pair, drawn: Layout, found: Circuit) -> Clearance {
   Clearance { pair, volts, outcome }
 }
 
-fn volts_between(pair: Pair, drawn: Layout, found: Circuit) -> Volts? {
-  if not found.are_joined(pair.first, pair.second) { return none }
-  (a, b) = (try found.level(pair.first), try found.level(pair.second))
+fn volts_between(pair: Pair, drawn: Layout, circuit: Circuit) -> Volts? {
+  if not circuit.are_joined(pair.first, pair.second) { return none }
+  (a, b) = (try circuit.level(pair.first), try circuit.level(pair.second))
   drawn.design.volts_across((a - b).abs())
 }
 

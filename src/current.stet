@@ -19,8 +19,8 @@ pub data Neck {
   needed: Millimeters,
 }
 
-// The most loaded neck comes first.
-pub data Findings { without_lug: List<PlateId>, with_stray_lug: List<PlateId>, necks: List<Neck> }
+// What judging the current found. The most loaded neck comes first.
+pub data Loads { without_lug: List<PlateId>, with_stray_lug: List<PlateId>, necks: List<Neck> }
 
 spec fn is_end_of(chain: [PlateId], id: PlateId) -> Bool {
   chain.first() == id or chain.last() == id
@@ -80,21 +80,23 @@ spec fn Neck.is_worst_of(self, metal: Mesh, split: Split, spots: [Spot]) -> Bool
     }
 }
 
-pub spec fn Findings.has_true_necks(self, drawn: Layout, chain: [PlateId]) -> Bool {
+pub spec fn Loads.has_true_necks(self, drawn: Layout, chain: [PlateId]) -> Bool {
   drawn.design.duty is some(duty)
     and every neck in @necks { neck.is_true(drawn, duty, is_end_of(chain, neck.plate)) }
 }
 
 // Returns none unless the settings are given, and there's a chain whose groups are all of the
 // intended size.
-pub fn judge(drawn: Layout, found: Circuit, chain: [PlateId]) -> Findings? {
-  claim if result is some(findings) { findings.has_true_necks(drawn, chain) }
-  claim if result is some(findings) and findings.are_fine() {
+pub fn judge(drawn: Layout, circuit: Circuit, chain: [PlateId]) -> Loads? {
+  claim if result is some(loads) { loads.has_true_necks(drawn, chain) }
+  claim if result is some(loads) and loads.are_fine() {
     drawn.design.duty is some(given) and is_carried(drawn, given, chain)
   }
 
   duty = try drawn.design.duty
-  if found.islands[0].groups.any(group => group.spots.size != drawn.design.parallel) { return none }
+  if circuit.islands[0].groups.any(group => group.spots.size != drawn.design.parallel) {
+    return none
+  }
 
   terminals = [chain[0], chain[chain.size - 1]]
   ids = drawn.plate_ids()
@@ -115,7 +117,7 @@ pub fn judge(drawn: Layout, found: Circuit, chain: [PlateId]) -> Findings? {
   }
 
   necks.sort_with((a, b) => a.shares * b.width.units > b.shares * a.width.units)
-  Findings { without_lug, with_stray_lug, necks }
+  Loads { without_lug, with_stray_lug, necks }
 }
 
 fn Neck.of(drawn: Layout, duty: Duty, id: PlateId, is_terminal: Bool) -> Neck? {
@@ -148,13 +150,13 @@ pub Neck is Shown {
   fn text(self) -> Text { "{@load()}, which needs {format_length(@needed)}" }
 }
 
-pub fn Findings.narrow_necks(self) -> List<Neck> { @necks.filter(neck => neck.is_too_narrow()) }
+pub fn Loads.narrow_necks(self) -> List<Neck> { @necks.filter(neck => neck.is_too_narrow()) }
 
-pub fn Findings.are_fine(self) -> Bool {
+pub fn Loads.are_fine(self) -> Bool {
   @without_lug.is_empty() and @with_stray_lug.is_empty() and @narrow_necks().is_empty()
 }
 
-pub fn Findings.problems(self, drawn: Layout) -> List<Problem> {
+pub fn Loads.problems(self, drawn: Layout) -> List<Problem> {
   @without_lug.map(
     id => problem_of(id, "is a terminal, and has no lug", drawn.plate(id).spots[..1])
   )

@@ -3,8 +3,8 @@ import ./layout_file
 import ./sketch { at, bolted_module, example_module, problems_of, rated, review_of, sketch }
 
 fn necks_of(drawn: Layout) -> List<Text> {
-  findings = review_of(drawn).current else panic("current isn't judged")
-  findings.necks.map(neck => "{neck.plate}: {neck}, at {grid.names(neck.spots())}")
+  loads = review_of(drawn).loads else panic("current isn't judged")
+  loads.necks.map(neck => "{neck.plate}: {neck}, at {grid.names(neck.spots())}")
 }
 
 test "with the settings blank, a lug makes no difference" {

@@ -62,8 +62,8 @@ fn Model.each_split(self, visit: fn(Int, Int, [Join])) {
 // Returns how many problems the plate should have.
 fn compare_plate(found: Review, id: PlateId, duty: Duty) -> Int {
   (model, spots) = (Model.of(found.layout.value, id), found.layout.plate(id).spots)
-  findings = found.current else panic("current isn't judged")
-  neck = findings.necks.first_where(each => each.plate == id)
+  loads = found.loads else panic("current isn't judged")
+  neck = loads.necks.first_where(each => each.plate == id)
   if model.is_terminal() and model.lugs == 0 {
     expect neck is none
     return 1
@@ -92,7 +92,7 @@ fn compare_with_model(drawn: Layout, duty: Duty) -> Review {
   found = Review.of(Frozen.of(rated))
   problems = drawn.plate_ids().sum(id => compare_plate(found, id, duty))
   expect found.problems.size == problems and found.passes == (problems == 0)
-  expect (found.current?.necks else [])
+  expect (found.loads?.necks else [])
     .map(neck => F64(neck.width.units) / F64(neck.shares))
     .is_sorted()
   found
@@ -147,7 +147,7 @@ test "plates of any shape are judged as the model judges them, right up to their
   drawn = random_pack(pitch, edit rng) else return
   found = compare_with_model(drawn, duty)
 
-  worst = found.current?.necks.first() else return
+  worst = found.loads?.necks.first() else return
   limit = duty.rating.units * worst.width.units * drawn.design.parallel / (100 * worst.shares)
   for peak in [limit, limit + 1].filter_map(units => PeakCurrent.of(design.Amperes.units(units))) {
     _ = compare_with_model(drawn, Duty { ..duty, peak })

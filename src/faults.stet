@@ -10,12 +10,12 @@ data Link { from: PlateId, to: PlateId, forward: List<Spot> = [], backward: List
 // For each plate of an island, its link to each plate that it shares cells with.
 type Links = Map<PlateId, Map<PlateId, Link>>
 
-pub fn find(drawn: Layout, found: Circuit) -> List<Problem> {
+pub fn find(drawn: Layout, circuit: Circuit) -> List<Problem> {
   var problems =
-    found.cells.sorted_by(cell => cell.spot).filter_map(cell => unconnected(drawn, cell))
-  problems.append(stray_plates(drawn, found.cells))
-  problems.append(separate_parts(found.islands))
-  for island in found.islands {
+    circuit.cells.sorted_by(cell => cell.spot).filter_map(cell => unconnected(drawn, cell))
+  problems.append(stray_plates(drawn, circuit.cells))
+  problems.append(separate_parts(circuit.islands))
+  for island in circuit.islands {
     links = links_of(island.groups)
     problems.append(shorts(island, links, drawn.design.parallel))
     problems.append(reversed_cells(links, drawn.design.parallel))
@@ -23,7 +23,7 @@ pub fn find(drawn: Layout, found: Circuit) -> List<Problem> {
     problems.append(wrong_sizes(links, drawn.design.parallel))
   }
 
-  if wrong_length(found, drawn.design.series) is some(each) { problems.push(each) }
+  if wrong_length(circuit, drawn.design.series) is some(each) { problems.push(each) }
   problems
 }
 
@@ -170,8 +170,8 @@ fn wrong_sizes(links: Links, parallel: Int) -> List<Problem> {
   })
 }
 
-fn wrong_length(found: Circuit, series: Int) -> Problem? {
-  groups = if found.cells.is_empty() { 0 } else { (try found.chain()).size - 1 }
+fn wrong_length(circuit: Circuit, series: Int) -> Problem? {
+  groups = if circuit.cells.is_empty() { 0 } else { (try circuit.chain()).size - 1 }
   if groups == series { return none }
   Problem {
     kind: :chain_length,

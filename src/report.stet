@@ -41,7 +41,7 @@ pub fn current_basis(found: Review) -> Text {
   duty = found.layout.design.duty else return "Current not checked"
   settings =
     "Peak current {format_amperes(duty.peak)}, plate rating {format_amperes(duty.rating)}/mm"
-  if found.current is none { "{settings}. Current not judged" } else { settings }
+  if found.loads is none { "{settings}. Current not judged" } else { settings }
 }
 
 fn summary(found: Review) -> Text {
@@ -122,13 +122,13 @@ fn lugs(found: Review) -> List<List<Text>> {
 
 fn necks(found: Review) -> Text {
   if found.layout.design.duty is none { return "Necks: not checked\n" }
-  findings = found.current
+  loads = found.loads
     else return "Necks: current isn't judged until there's one chain, with groups of the intended size\n"
 
-  with_neck = Set.of(findings.necks.map(neck => neck.plate))
-  var rows = findings.necks.map(neck => neck_row(neck))
+  with_neck = Set.of(loads.necks.map(neck => neck.plate))
+  var rows = loads.necks.map(neck => neck_row(neck))
   for id in found.layout.plate_ids().filter(id => not with_neck.has(id)) {
-    finding: Text = if findings.without_lug.has(id) { "NO LUG" } else { "no neck" }
+    finding: Text = if loads.without_lug.has(id) { "NO LUG" } else { "no neck" }
     rows.push(["{id}", "-", "-", finding])
   }
 

@@ -1,7 +1,7 @@
 // Everything that the program works out about a drawing.
-import ./circuit { Circuit }
+import ./circuit { Circuit, is_wiring_of }
 import ./clearance { Clearance }
-import ./current { Findings }
+import ./current { Loads }
 import ./design { Volts, format_volts }
 import ./faults
 import ./grid { Spot }
@@ -17,14 +17,14 @@ pub type Review {
   pub readonly chain: List<PlateId>?,
   pub readonly clearances: List<Clearance>,
   // This is none if current isn't checked, or can't be judged yet.
-  pub readonly current: Findings?,
+  pub readonly loads: Loads?,
   pub readonly taps: List<Tap>,
   pub readonly problems: List<Problem>,
   pub readonly passes: Bool,
 }
 
 pub fn Review.of(take drawn: Frozen<Layout>) -> Review {
-  claim identical(result.layout, drawn) and circuit.is_wiring_of(result.circuit.cells, drawn.value)
+  claim identical(result.layout, drawn) and is_wiring_of(result.circuit.cells, drawn.value)
   claim if result.passes {
     result.chain is some(plates)
       and plates.size == drawn.design.series + 1
@@ -53,23 +53,23 @@ pub fn Review.of(take drawn: Frozen<Layout>) -> Review {
   // Pass or fail, every pair of neighbors is listed, with the voltage between its own plates.
   claim result.clearances.map(each => each.pair) == clearance.neighboring_pairs(drawn.value)
   claim every each in result.clearances { each.has_own_voltage(drawn.value, result.circuit) }
-  claim if result.current is some(findings) {
-    result.chain is some(plates) and findings.has_true_necks(drawn.value, plates)
+  claim if result.loads is some(loads) {
+    result.chain is some(plates) and loads.has_true_necks(drawn.value, plates)
   }
 
-  found = Circuit.of(drawn.value)
-  chain = found.chain()
-  clearances =
-    clearance.neighboring_pairs(drawn.value).map(pair => clearance.judge(pair, drawn.value, found))
+  circuit = Circuit.of(drawn.value)
+  chain = circuit.chain()
+  clearances = clearance.neighboring_pairs(drawn.value)
+    .map(pair => clearance.judge(pair, drawn.value, circuit))
   above_table = if chain is some(in_order) {
     clearance.spans_above_table(in_order, drawn.value)
   } else {
     []
   }
 
-  loads = if chain is some(in_order) { current.judge(drawn.value, found, in_order) } else { none }
+  loads = if chain is some(in_order) { current.judge(drawn.value, circuit, in_order) } else { none }
   problems = (
-    faults.find(drawn.value, found)
+    faults.find(drawn.value, circuit)
       + clearance.problems(clearances, above_table, drawn.value)
       + (loads?.problems(drawn.value) else [])
   ).sorted_by(each => each.kind.rank)
@@ -78,28 +78,19 @@ pub fn Review.of(take drawn: Frozen<Layout>) -> Review {
   passes = problems.is_empty()
     and chain is some(plates)
     and plates.size == drawn.design.series + 1
-    and has_levels_in_order(found, plates)
-    and soundness.check(found.cells, plates, drawn.design.parallel)
+    and has_levels_in_order(circuit, plates)
+    and soundness.check(circuit.cells, plates, drawn.design.parallel)
     and clearances.all(each => each.outcome is :wide_enough(_))
     and above_table.is_empty()
     and (drawn.design.duty is none or loads?.are_fine() == true)
 
   placed = if chain is some(in_order) { taps.place(drawn.value, in_order) } else { [] }
-  Review {
-    layout: drawn,
-    circuit: found,
-    chain,
-    clearances,
-    current: loads,
-    taps: placed,
-    problems,
-    passes,
-  }
+  Review { layout: drawn, circuit, chain, clearances, loads, taps: placed, problems, passes }
 }
 
-fn has_levels_in_order(found: Circuit, plates: [PlateId]) -> Bool {
+fn has_levels_in_order(circuit: Circuit, plates: [PlateId]) -> Bool {
   for step, plate in plates {
-    if found.level(plate) != step { return false }
+    if circuit.level(plate) != step { return false }
   }
 
   true
@@ -126,8 +117,8 @@ pub fn Review.tap_on(self, plate: PlateId) -> Tap? { @taps.get(try @circuit.leve
 
 // The joins of every neck on this face that's too narrow.
 pub fn Review.overloaded_joins(self, side: Side) -> List<(Spot, Spot)> {
-  findings = @current else return []
-  findings.narrow_necks().filter(neck => neck.plate.side == side).flat_map(neck => neck.joins)
+  loads = @loads else return []
+  loads.narrow_necks().filter(neck => neck.plate.side == side).flat_map(neck => neck.joins)
 }
 
 // What the drawing really makes, such as "4S3P, 14.4 V".

@@ -217,7 +217,7 @@ fn Sheet.heading(self, found: Review, name: Str) -> List<Html> {
 
   key = "Scale 1:1, pitch {format_length(found.layout.design.pitch)}. ◆ is a measuring tap. A red bar is a gap that fails."
   var basis = report.current_basis(found)
-  if found.current is not none { basis.add(". A dashed red line is a neck that fails.") }
+  if found.loads is not none { basis.add(". A dashed red line is a neck that fails.") }
   x = margin * @pitch
   [
     @text(Point { x, y: 0.5 * @pitch }, "{name}: {view}", 0.22, anchor: "start"),

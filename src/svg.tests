@@ -263,7 +263,7 @@ fn Measured.check_marks(self, found: Review) {
 
 // Each join of a failing neck has a line from one corner that its spots share to the other.
 fn Measured.check_necks(self, found: Review) {
-  joins = (found.current?.necks else [])
+  joins = (found.loads?.necks else [])
     .filter(neck => neck.plate.side == @side and neck.width < neck.needed)
     .flat_map(neck => neck.joins)
   expect @picture.dashed_lines.size == joins.size

@@ -80,11 +80,11 @@ fn inspector(state: App) {
 }
 
 fn neck_at_cursor(state: App) -> Text {
-  findings = state.review.current
+  loads = state.review.loads
     else return "Current isn't judged until there's one chain, with groups of the intended size."
   id = state.plate() else return "Neck: no plate"
-  if findings.without_lug.has(id) { return "Neck: not judged until {id} has a lug" }
-  neck = findings.necks.first_where(each => each.plate == id) else return "Neck: none"
+  if loads.without_lug.has(id) { return "Neck: not judged until {id} has a lug" }
+  neck = loads.necks.first_where(each => each.plate == id) else return "Neck: none"
   "Neck at {neck.joins[0].0}: {neck}"
 }
 
