@@ -1,6 +1,6 @@
 // Everything that the program works out about a drawing.
 import ./circuit { Circuit, is_wiring_of }
-import ./clearance { Clearance }
+import ./clearance { Clearance, Span }
 import ./current { Loads }
 import ./design { Volts, format_volts }
 import ./faults
@@ -14,11 +14,11 @@ import ./taps { Tap }
 pub type Review {
   pub readonly layout: Frozen<Layout>,
   pub readonly circuit: Circuit,
-  pub readonly chain: List<PlateId>?,
+  pub readonly chain: List<PlateId>? = none,
   pub readonly clearances: List<Clearance>,
   // This is none if current isn't checked, or can't be judged yet.
-  pub readonly loads: Loads?,
-  pub readonly taps: List<Tap>,
+  pub readonly loads: Loads? = none,
+  pub readonly taps: List<Tap> = [],
   pub readonly problems: List<Problem>,
   pub readonly passes: Bool,
 }
@@ -58,34 +58,43 @@ pub fn Review.of(take drawn: Frozen<Layout>) -> Review {
   }
 
   circuit = Circuit.of(drawn.value)
-  chain = circuit.chain()
   clearances = clearance.neighboring_pairs(drawn.value)
     .map(pair => clearance.judge(pair, drawn.value, circuit))
-  above_table = if chain is some(in_order) {
-    clearance.spans_above_table(in_order, drawn.value)
-  } else {
-    []
+
+  // Without a single chain, nothing more can be judged.
+  chain = circuit.chain() else {
+    problems = list_problems(drawn.value, circuit, clearances)
+    return Review { layout: drawn, circuit, clearances, problems, passes: false }
   }
 
-  loads = if chain is some(in_order) { current.judge(drawn.value, circuit, in_order) } else { none }
-  problems = (
-    faults.find(drawn.value, circuit)
-      + clearance.problems(clearances, above_table, drawn.value)
-      + (loads?.problems(drawn.value) else [])
-  ).sorted_by(each => each.kind.rank)
+  above_table = clearance.spans_above_table(chain, drawn.value)
+  loads = current.judge(drawn.value, circuit, chain)
+  problems = list_problems(drawn.value, circuit, clearances, above_table, loads)
 
   // Each of these would also be a problem. Asking again is what lets the verdict be proved.
   passes = problems.is_empty()
-    and chain is some(plates)
-    and plates.size == drawn.design.series + 1
-    and has_levels_in_order(circuit, plates)
-    and soundness.check(circuit.cells, plates, drawn.design.parallel)
+    and chain.size == drawn.design.series + 1
+    and has_levels_in_order(circuit, chain)
+    and soundness.check(circuit.cells, chain, drawn.design.parallel)
     and clearances.all(each => each.outcome is :wide_enough(_))
     and above_table.is_empty()
     and (drawn.design.duty is none or loads?.are_fine() == true)
 
-  placed = if chain is some(in_order) { taps.place(drawn.value, in_order) } else { [] }
+  placed = taps.place(drawn.value, chain)
   Review { layout: drawn, circuit, chain, clearances, loads, taps: placed, problems, passes }
+}
+
+fn list_problems(
+  drawn: Layout,
+  circuit: Circuit,
+  clearances: [Clearance],
+  above_table: [Span] = [],
+  loads: Loads? = none,
+) -> List<Problem> {
+  problems = faults.find(drawn, circuit)
+    + clearance.problems(clearances, above_table, drawn)
+    + (loads?.problems(drawn) else [])
+  problems.sorted_by(each => each.kind.rank)
 }
 
 fn has_levels_in_order(circuit: Circuit, plates: [PlateId]) -> Bool {
