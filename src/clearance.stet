@@ -22,7 +22,7 @@ spec fn allows(drawn: Layout, circuit: Circuit, first: PlateId, second: PlateId,
     and drawn.spacing.allows(drawn.design.cell_volts.units * max(a - b, b - a), gap)
 }
 
-pub spec fn is_allowed(pair: Pair, drawn: Layout, circuit: Circuit) -> Bool {
+spec fn is_allowed(pair: Pair, drawn: Layout, circuit: Circuit) -> Bool {
   allows(drawn, circuit, pair.first, pair.second, pair.gap.units)
 }
 

@@ -33,12 +33,6 @@ pub fn Review.of(take drawn: Frozen<Layout>) -> Review {
       and soundness.is_sound(result.circuit.cells, plates, drawn.design.parallel)
   }
 
-  claim if result.passes {
-    every pair in clearance.neighboring_pairs(drawn.value) {
-      clearance.is_allowed(pair, drawn.value, result.circuit)
-    }
-  }
-
   claim if result.passes { clearance.is_well_spaced(drawn.value, result.circuit) }
   claim if result.passes {
     result.chain is some(plates) and clearance.is_within_table(plates, drawn.value)
