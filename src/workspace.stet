@@ -48,7 +48,7 @@ pub fn Workspace.saved_layout(self) -> Layout? fails Failure {
 
 // A table that has one of the export's names is refused, whatever folder it's in.
 pub fn Workspace.read_spacing(self, file: Path) -> SpacingTable fails Failure {
-  if file.name() is some(name) and @parts().any(path => path.name() == name) {
+  if file.name() is some(name) and ExportFile.all.any(each => @path_of(each).name() == name) {
     fail Failure {
       message: "rename the spacing table {file.display()}, since this layout's export writes a file of that name",
     }
@@ -133,6 +133,21 @@ fn Workspace.save_copy_in(self, folder: Path, drawn: Layout) -> Text {
   }
 }
 
+// Every file that an export can write, in the order that old ones are removed. If that's cut off, a
+// report isn't left without the rest of its export, nor a cutting file without its picture.
+table ExportFile | ending: Str {
+  report         | "report.txt"
+  top_cut        | "top-cut.svg"
+  bottom_cut     | "bottom-cut.svg"
+  top_picture    | "top.svg"
+  bottom_picture | "bottom.svg"
+}
+
+fn Workspace.path_of(self, file: ExportFile) -> Path { @part(file.ending) }
+
+// The export's claims spell out each name with this, so that they don't rely on ExportFile.
+fn Workspace.part(self, ending: Str) -> Path { "{@folder}/{@name}-{ending}" }
+
 // How long an export waits for another to finish. The largest grid takes about a quarter of this.
 const time_to_get_turn = 1m
 
@@ -158,55 +173,15 @@ pub fn Workspace.export(self, found: Review) -> Text fails Failure {
   claim if not @wants_cutting_files { svg.cutting_file never called }
   claim never uses files except [io.make_folders, io.lock, io.exists, io.remove, io.save]
 
-  [top, bottom, top_cut, bottom_cut, connections] = @parts()
-  var drops_cutting_files = false
   {
-    io.make_folders(@folder)
-    _turn = io.lock("{@folder}/", time_to_get_turn)
-    old_files = [connections, top_cut, bottom_cut, top, bottom]
-    if not @wants_cutting_files {
-      drops_cutting_files = (io.exists(top_cut) or io.exists(bottom_cut)) catch unseen {
-        remove_all(old_files)  // They may say PASS.
-        fail unseen
-      }
-    }
-
-    remove_all(old_files)
-    io.save(top, svg.picture(found, :top, @name))
-    io.save(bottom, svg.picture(found, :bottom, @name))
-    if @wants_cutting_files {
-      io.save(top_cut, svg.cutting_file(found, :top))
-      io.save(bottom_cut, svg.cutting_file(found, :bottom))
-    }
-
-    io.save(connections, report.write(found, @name))
+    _turn = @take_turn()
+    has_dropped_cutting_files = @remove_last_export()
+    @write_export(found)
+    @export_message(found, has_dropped_cutting_files)
   } catch e {
     fail Failure { message: "Not exported: {e}" }
   }
-
-  extra = if @wants_cutting_files {
-    ", with cutting files"
-  } else if drops_cutting_files {
-    "; old cutting files removed"
-  } else {
-    ""
-  }
-
-  "{found.verdict()}: exported both faces and {connections.display()}{extra}"
 }
-
-// Every file that an export can write.
-fn Workspace.parts(self) -> [Path; 5] {
-  [
-    @part("top.svg"),
-    @part("bottom.svg"),
-    @part("top-cut.svg"),
-    @part("bottom-cut.svg"),
-    @part("report.txt"),
-  ]
-}
-
-fn Workspace.part(self, ending: Str) -> Path { "{@folder}/{@name}-{ending}" }
 
 spec fn was_removed(path: Path) -> Bool { io.remove(path, _) returned _ }
 
@@ -214,17 +189,57 @@ spec fn has_cutting_file(path: Path, found: Review, side: Side) -> Bool {
   io.save(path, svg.cutting_file(found, side), _) returned _
 }
 
-// This goes on past a file that can't be removed, since the others may say PASS.
-fn remove_all(paths: [Path]) {
-  claim every path in paths { io.remove(path, _) called }
+fn Workspace.take_turn(self) -> io.Lock {
+  io.make_folders(@folder)
+  io.lock("{@folder}/", time_to_get_turn)
+}
+
+// Returns whether it removed a cutting file that won't be replaced. It goes on past a file that
+// can't be looked at or removed, since the others may say PASS, and fails at the end.
+fn Workspace.remove_last_export(self) -> Bool {
+  claim every file in ExportFile.all { io.remove(@path_of(file), _) called }
   claim if succeeds {
-    every path in paths { was_removed(path) }
+    every file in ExportFile.all { was_removed(@path_of(file)) }
   }
 
   var failure: io.Error? = none
-  for path in paths {
-    io.remove(path) catch e { failure = e }
+  had_unwanted = @has_unwanted_cutting_file() catch e {
+    failure = e
+    false
+  }
+
+  for file in ExportFile.all {
+    io.remove(@path_of(file)) catch e { failure = e }
   }
 
   if failure is some(e) { fail e }
+  had_unwanted
+}
+
+fn Workspace.has_unwanted_cutting_file(self) -> Bool {
+  not @wants_cutting_files and (io.exists(@path_of(:top_cut)) or io.exists(@path_of(:bottom_cut)))
+}
+
+// The report comes last, so that it's only there if the rest are.
+fn Workspace.write_export(self, found: Review) {
+  io.save(@path_of(:top_picture), svg.picture(found, :top, @name))
+  io.save(@path_of(:bottom_picture), svg.picture(found, :bottom, @name))
+  if @wants_cutting_files {
+    io.save(@path_of(:top_cut), svg.cutting_file(found, :top))
+    io.save(@path_of(:bottom_cut), svg.cutting_file(found, :bottom))
+  }
+
+  io.save(@path_of(:report), report.write(found, @name))
+}
+
+fn Workspace.export_message(self, found: Review, has_dropped_cutting_files: Bool) -> Text {
+  extra = if @wants_cutting_files {
+    ", with cutting files"
+  } else if has_dropped_cutting_files {
+    "; old cutting files removed"
+  } else {
+    ""
+  }
+
+  "{found.verdict()}: exported both faces and {@path_of(:report).display()}{extra}"
 }
