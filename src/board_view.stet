@@ -1,48 +1,10 @@
-// Draws one face of the module in characters. Spots are laid like bricks, which gives each the same
-// six neighbors that a round cell has. Both faces are seen from above, so that they line up.
+// Draws one face of the module in characters. Both faces are seen from above, so that they line up.
 import extra/tui { Frame, Style }
 import ./app { App }
+import ./board/window { Window, brick_width, half_width, left_margin }
 import ./design { Volts }
-import ./grid { Block, Direction, Spot, max_coordinate }
+import ./grid { Direction, Spot }
 import ./layout { PlateId, Side }
-
-// A brick's size in characters, including one wall each way.
-const half_width = 3
-const brick_width = 2 * half_width
-const brick_height = 2
-
-// Room for the numbers of the rows and the columns.
-const left_margin = 3
-const top_margin = 1
-
-// The part of the grid that's on the screen.
-data Window { first: Spot, last: Spot }
-
-// Keeps the cursor near the middle, but doesn't scroll past the drawing's end.
-fn visible_range(cursor: Int, extent: Int, room: Int) -> (Int, Int) {
-  count = max(room, 1)
-  end = min(max(extent, cursor + 1), max_coordinate)
-  first = max(min(cursor - count / 2, end - count + 1), 1)
-  (first, min(first + count - 1, max_coordinate))
-}
-
-fn Window.around(cursor: Spot, extent: Spot, frame: Frame) -> Window {
-  rows = (frame.rows - top_margin - 1) / brick_height
-  columns = (frame.columns - left_margin - half_width - 1) / brick_width
-  (top, bottom) = visible_range(cursor.row, extent.row, rows)
-  (left, right) = visible_range(cursor.column, extent.column, columns)
-  Window { first: Spot { row: top, column: left }, last: Spot { row: bottom, column: right } }
-}
-
-fn Window.block(self) -> Block { Block { from: @first, to: @last } }
-
-// Where a point that's `across` half pitches from the grid's left edge is on the screen.
-fn Window.x(self, across: Int) -> Int {
-  left_margin + half_width * (across - 2 * (@first.column - 1))
-}
-
-// The line of the wall above this row.
-fn Window.y(self, row: Int) -> Int { top_margin + brick_height * (row - @first.row) }
 
 pub fn draw(edit frame: Frame, state: App, side: Side) {
   window = Window.around(state.cursor, state.layout().extent(), frame)
@@ -248,18 +210,20 @@ const upward = [Direction.north_west, Direction.north_east]
 const downward = [Direction.south_west, Direction.south_east]
 
 // A plate's voltage, on the line of the wall above or below one of its spots.
-data Label { text: Text, spot: Spot, is_below: Bool }
+// `middle` is the column of that spot's pole.
+data Label { text: Text, spot: Spot, is_below: Bool, middle: Int, y: Int }
 
-fn Label.left(self, window: Window) -> Int { window.x(@spot.across()) - @text.size / 2 }
-
-fn Label.right(self, window: Window) -> Int { @left(window) + @text.size - 1 }
-
-fn Label.y(self, window: Window) -> Int {
-  window.y(if @is_below { @spot.row + 1 } else { @spot.row })
+fn Label.new(text: Str, window: Window, spot: Spot, is_below: Bool) -> Label {
+  y = window.y(if is_below { spot.row + 1 } else { spot.row })
+  Label { text, spot, is_below, middle: window.x(spot.across()), y }
 }
 
-fn Label.covers_any(self, window: Window, left: Int, right: Int, y: Int) -> Bool {
-  @y(window) == y and @left(window) <= right and left <= @right(window)
+fn Label.left(self) -> Int { @middle - @text.size / 2 }
+
+fn Label.right(self) -> Int { @left() + @text.size - 1 }
+
+fn Label.covers_any(self, left: Int, right: Int, y: Int) -> Bool {
+  @y == y and @left() <= right and left <= @right()
 }
 
 // Labels each plate in view. Every label starts in its usual place, which no other wants, and only
@@ -277,11 +241,11 @@ fn draw_voltages(
     if state.layout().plate_at(side, spot) is some(id) { visible.get_or_insert(id, []).push(spot) }
   }
 
-  var labels = visible.map((id, spots) => usual_label(state, id, spots))
+  var labels = visible.map((id, spots) => usual_label(window, state, id, spots))
   for index, id in visible.keys() {
-    if not hidden_by(labels[index], window, signs).is_empty() {
-      places = places_for(labels[index], state, id, visible[id])
-      labels[index] = clearest_place(labels[index], places, labels, frame, window, signs)
+    if not hidden_by(labels[index], signs).is_empty() {
+      places = places_for(labels[index], window, state, id, visible[id])
+      labels[index] = clearest_place(labels[index], places, labels, window, signs)
     }
 
     label = labels[index]
@@ -292,31 +256,31 @@ fn draw_voltages(
 
 // The best place is between two of the plate's own rows, and the next best is in a wall that no
 // other plate shares.
-fn usual_label(state: App, id: PlateId, spots: [Spot]) -> Label {
+fn usual_label(window: Window, state: App, id: PlateId, spots: [Spot]) -> Label {
   text = if state.review.volts(id) is some(volts) { short_volts(volts) } else { "?V" }
   inner =
     spots.first_where(spot => plates_beside(state, id.side, spot, upward).all(other => other == id))
-  if inner is some(spot) { return Label { text, spot, is_below: false } }
+  if inner is some(spot) { return Label(text, window, spot, is_below: false) }
   for (is_below, directions) in [(false, upward), (true, downward)] {
     free = spots.first_where(
       spot => plates_beside(state, id.side, spot, directions).all(other => other is none)
     )
-    if free is some(spot) { return Label { text, spot, is_below } }
+    if free is some(spot) { return Label(text, window, spot, is_below) }
   }
 
-  Label { text, spot: spots[0], is_below: false }
+  Label(text, window, spots[0], is_below: false)
 }
 
 // The label above and below each of its plate's spots. It can't go wholly along the top of another
 // plate, where it would be read as that one's.
-fn places_for(label: Label, state: App, id: PlateId, spots: [Spot]) -> List<Label> {
+fn places_for(label: Label, window: Window, state: App, id: PlateId, spots: [Spot]) -> List<Label> {
   below = spots.filter(spot => {
     under = plates_beside(state, id.side, spot, downward)
     under[0] != under[1] or under[0] is none or under[0] == id
   })
 
-  spots.map(spot => Label { ..label, spot, is_below: false })
-    + below.map(spot => Label { ..label, spot, is_below: true })
+  spots.map(spot => Label(label.text, window, spot, is_below: false))
+    + below.map(spot => Label(label.text, window, spot, is_below: true))
 }
 
 // Moves a label to the place where it hides the fewest warnings, and touches no other label. In a
@@ -325,17 +289,15 @@ fn clearest_place(
   label: Label,
   places: [Label],
   labels: [Label],
-  frame: Frame,
   window: Window,
   signs: Signs,
 ) -> Label {
   free = places.filter(place => {
-    (left, right, y) = (place.left(window), place.right(window), place.y(window))
-    y < frame.rows and not labels.any(other => other.covers_any(window, left - 1, right + 1, y))
+    (left, right, y) = (place.left(), place.right(), place.y)
+    y < window.height and not labels.any(other => other.covers_any(left - 1, right + 1, y))
   })
 
-  ([label] + free).min_by(place => hidden_by(place, window, signs).size)
-    else panic("it isn't empty")
+  ([label] + free).min_by(place => hidden_by(place, signs).size) else panic("it isn't empty")
 }
 
 // Draws a label, and right beside it, the shape of each warning that it hides.
@@ -347,14 +309,14 @@ fn put_label(
   style: Style,
   labels: [Label],
 ) {
-  hidden = hidden_by(label, window, signs)
-  frame.put(label.left(window), label.y(window), label.text, style)
-  for x in label.left(window)..=label.right(window) { _ = signs.swap_remove((x, label.y(window))) }
+  hidden = hidden_by(label, signs)
+  frame.put(label.left(), label.y, label.text, style)
+  for x in label.left()..=label.right() { _ = signs.swap_remove((x, label.y)) }
   for (column, warning) in hidden {
-    room = places_beside(label, window, column).first_where(((x, y)) => {
+    room = places_beside(label, column).first_where(((x, y)) => {
       x < frame.columns
         and not (signs.get((x, y)) is some(other) and other.wall != warning.wall)
-        and not labels.any(each => each.covers_any(window, x, x, y))
+        and not labels.any(each => each.covers_any(x, x, y))
     })
 
     if room is some((x, y)) { put_wall(edit frame, edit signs, x, y, warning) }
@@ -363,16 +325,12 @@ fn put_label(
 
 // The warnings that a label covers, each with a column where it does, unless they still show as
 // their line leaves the label. A line may skip one column there, to turn a corner.
-fn hidden_by(label: Label, window: Window, signs: Signs) -> List<(Int, Warning)> {
+fn hidden_by(label: Label, signs: Signs) -> List<(Int, Warning)> {
   var covered = List<(Int, Warning)>(), showing = List<Warning>()
-  for y in label.y(window) - 1..=label.y(window) + 1 {
-    for x in label.left(window) - 2..=label.right(window) + 2 {
+  for y in label.y - 1..=label.y + 1 {
+    for x in label.left() - 2..=label.right() + 2 {
       warning = signs.get((x, y)) else continue
-      if label.covers_any(window, x, x, y) {
-        covered.push((x, warning))
-      } else {
-        showing.push(warning)
-      }
+      if label.covers_any(x, x, y) { covered.push((x, warning)) } else { showing.push(warning) }
     }
   }
 
@@ -382,9 +340,9 @@ fn hidden_by(label: Label, window: Window, signs: Signs) -> List<(Int, Warning)>
 
 // Where a sign that's hidden at column `x` can go: at the label's nearer end, or else its other.
 // Each end may have the next label's sign, so the last resort is either side of the spot's pole.
-fn places_beside(label: Label, window: Window, x: Int) -> [(Int, Int); 4] {
-  (before, after, y) = (label.left(window) - 1, label.right(window) + 1, label.y(window))
-  (middle, pole_y) = (window.x(label.spot.across()), window.y(label.spot.row) + 1)
+fn places_beside(label: Label, x: Int) -> [(Int, Int); 4] {
+  (before, after, y) = (label.left() - 1, label.right() + 1, label.y)
+  (middle, pole_y) = (label.middle, if label.is_below { y - 1 } else { y + 1 })
   (near, far) = if x < middle { (before, after) } else { (after, before) }
   [(near, y), (far, y), (middle - 1, pole_y), (middle + 1, pole_y)]
 }
