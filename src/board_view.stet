@@ -1,6 +1,8 @@
 // Draws one face of the module in characters. Both faces are seen from above, so that they line up.
 import extra/tui { Frame, Style }
 import ./app { App }
+import ./board/canvas { Canvas, Wall, Warning, alarm }
+import ./board/scene { Scene }
 import ./board/window { Window, brick_width, half_width, left_margin }
 import ./design { Volts }
 import ./grid { Direction, Spot }
@@ -9,17 +11,16 @@ import ./layout { PlateId, Side }
 pub fn draw(edit frame: Frame, state: App, side: Side) {
   window = Window.around(state.cursor, state.layout().extent(), frame)
   draw_rulers(edit frame, window)
-  warnings = warnings_for(state)
-  var signs = Map<(Int, Int), Warning>()
-  draw_walls(edit frame, edit signs, window, state, side, warnings)
-  lugs = Set.of(state.layout().lugs(side).filter(lug => window.block().has(lug)))
-  for spot in window.block().spots() {
-    draw_spot(edit frame, window, state, side, spot, lugs.has(spot))
-  }
+  scene = Scene.of(state, side, window)
 
-  draw_narrow_necks(edit frame, edit signs, window, state, side)
-  draw_voltages(edit frame, edit signs, window, state, side, warnings)
-  flag_problems(edit frame, window, state, side)
+  // The canvas has the frame until the end, which saves copying it.
+  var canvas = Canvas(replace(edit frame, Frame.new((0, 0))))
+  draw_walls(edit canvas, scene)
+  draw_spots(edit canvas.frame, scene)
+  draw_narrow_necks(edit canvas, scene)
+  draw_labels(edit canvas, scene)
+  flag_problems(edit canvas.frame, scene)
+  frame = canvas.frame
 }
 
 fn draw_rulers(edit frame: Frame, window: Window) {
@@ -47,103 +48,51 @@ table junction(up: Bool, down: Bool, left: Bool, right: Bool) -> Str {
   _     | _     | _     | _     => " "
 }
 
-const alarm = Style { color: :numbered(231), background: :numbered(160), bold: true }
-
-// The walls differ in shape as well as in color, for terminals that have none.
-table Wall     | level: Str | upright: Str | style: Style {
-  plain        | "─"        | "│"          | Style {}
-  high_voltage | "━"        | "┃"          | Style { color: :yellow, bold: true }
-  too_close    | "═"        | "║"          | alarm
-  narrow_neck  | "╌"        | "╎"          | alarm
-}
-
-// A wall that isn't plain, and the plates on either side. A neck has its own plate on both.
-data Warning { wall: Wall, plates: (PlateId, PlateId) }
-
-// The warning that each character of the frame shows, by its column and line.
-type Signs = Map<(Int, Int), Warning>
-
-// Draws one character of a wall, which is plain if there's no warning.
-fn put_wall(
-  edit frame: Frame,
-  edit signs: Signs,
-  x: Int,
-  y: Int,
-  warning: Warning?,
-  is_upright: Bool = false,
-) {
-  wall = warning?.wall else Wall.plain
-  frame.put(x, y, if is_upright { wall.upright } else { wall.level }, wall.style)
-  if warning is some(shown) and x < frame.columns and y < frame.rows { signs[(x, y)] = shown }
-}
-
-// The warnings about gaps, by the plates on either side.
-type Warnings = Map<(PlateId?, PlateId?), Warning>
-
-fn warnings_for(state: App) -> Warnings {
-  var warnings = Map<(PlateId?, PlateId?), Warning>()
-  for each in state.review.clearances {
-    if not each.is_violation() and not each.is_high(state.layout()) { continue }
-    wall: Wall = if each.is_violation() { :too_close } else { :high_voltage }
-    warning = Warning { wall, plates: (each.pair.first, each.pair.second) }
-    warnings[(each.pair.first, each.pair.second)] = warning
-    warnings[(each.pair.second, each.pair.first)] = warning
-  }
-
-  warnings
-}
-
 // Draws a wall wherever a plate ends. Each turn of the loop takes the point where four half bricks
 // meet, and draws it with what lies below it and to its right.
-fn draw_walls(
-  edit frame: Frame,
-  edit signs: Signs,
-  window: Window,
-  state: App,
-  side: Side,
-  warnings: Warnings,
-) {
+fn draw_walls(edit canvas: Canvas, scene: Scene) {
+  window = scene.window
   for row in window.first.row..=window.last.row + 1 {
     for across in 2 * window.first.column - 2..=2 * window.last.column + 1 {
-      above_left = plate_covering(state, side, row - 1, across)
-      above = plate_covering(state, side, row - 1, across + 1)
-      below_left = plate_covering(state, side, row, across)
-      below = plate_covering(state, side, row, across + 1)
+      above_left = plate_covering(scene, row - 1, across)
+      above = plate_covering(scene, row - 1, across + 1)
+      below_left = plate_covering(scene, row, across)
+      below = plate_covering(scene, row, across + 1)
       (x, y) = (window.x(across), window.y(row))
 
-      fill = plate_style(state, below)
-      frame.put(x, y, " ".repeat(half_width), fill)
-      if row <= window.last.row { frame.put(x, y + 1, " ".repeat(half_width), fill) }
+      fill = scene.plate_style(below)
+      canvas.frame.put(x, y, " ".repeat(half_width), fill)
+      if row <= window.last.row { canvas.frame.put(x, y + 1, " ".repeat(half_width), fill) }
 
       corner =
         junction(above_left != above, below_left != below, above_left != below_left, above != below)
-      if corner != " " { frame.put(x, y, corner, Style {}) }
+      if corner != " " { canvas.frame.put(x, y, corner, Style {}) }
       if above != below {
         first = if corner == Wall.plain.level { x } else { x + 1 }
         for column in first..x + half_width {
-          put_wall(edit frame, edit signs, column, y, warnings.get((above, below)))
+          canvas.put_wall(column, y, scene.warning_between(above, below))
         }
       }
 
       if below_left != below and row <= window.last.row {
-        put_wall(
-          edit frame,
-          edit signs,
-          x,
-          y + 1,
-          warnings.get((below_left, below)),
-          is_upright: true,
-        )
+        canvas.put_wall(x, y + 1, scene.warning_between(below_left, below), is_upright: true)
       }
     }
   }
 }
 
-fn plate_covering(state: App, side: Side, row: Int, across: Int) -> PlateId? {
-  state.layout().plate_at(side, try Spot.covering(row, across))
+fn plate_covering(scene: Scene, row: Int, across: Int) -> PlateId? {
+  scene.plate_at(try Spot.covering(row, across))
 }
 
-fn draw_spot(edit frame: Frame, window: Window, state: App, side: Side, spot: Spot, has_lug: Bool) {
+fn draw_spots(edit frame: Frame, scene: Scene) {
+  in_view = scene.window.block()
+  lugs = Set.of(scene.state.layout().lugs(scene.side).filter(lug => in_view.has(lug)))
+  for spot in in_view.spots() { draw_spot(edit frame, scene, spot, lugs.has(spot)) }
+}
+
+fn draw_spot(edit frame: Frame, scene: Scene, spot: Spot, has_lug: Bool) {
+  Scene { state, side, window, .. } = scene
   orientation = state.layout().cells.get(spot)
   pole: Str = match orientation {
     some(cell) => if cell.positive_side == side { "+" } else { "-" }
@@ -151,10 +100,10 @@ fn draw_spot(edit frame: Frame, window: Window, state: App, side: Side, spot: Sp
   }
 
   end = if has_lug { "[{pole}]" } else if orientation is none { " {pole} " } else { "({pole})" }
-  plate = state.layout().plate_at(side, spot)
+  plate = scene.plate_at(spot)
   is_selected = side == state.side and state.selection().has(spot)
   style = Style {
-    ..plate_style(state, plate),
+    ..scene.plate_style(plate),
     bold: has_lug,
     dim: orientation is none and not has_lug,
     reverse: is_selected,
@@ -166,23 +115,23 @@ fn draw_spot(edit frame: Frame, window: Window, state: App, side: Side, spot: Sp
 }
 
 // A dashed line runs across the metal, where a wall would be if the plate were cut there.
-fn draw_narrow_necks(edit frame: Frame, edit signs: Signs, window: Window, state: App, side: Side) {
-  for (here, there) in state.review.overloaded_joins(side) {
+fn draw_narrow_necks(edit canvas: Canvas, scene: Scene) {
+  window = scene.window
+  for (here, there) in scene.state.review.overloaded_joins(scene.side) {
     if not window.block().has(here) and not window.block().has(there) { continue }
-    plate = state.layout().plate_at(side, here) else panic("a join is on a plate")
+    plate = scene.plate_at(here) else panic("a join is on a plate")
     warning = Warning { wall: :narrow_neck, plates: (plate, plate) }
     (left, y) = (min(here.across(), there.across()), window.y(there.row))
     if here.row == there.row {
-      put_wall(edit frame, edit signs, window.x(left + 1), y + 1, warning, is_upright: true)
+      canvas.put_wall(window.x(left + 1), y + 1, warning, is_upright: true)
     } else {
-      for x in window.x(left) + 1..window.x(left + 1) {
-        put_wall(edit frame, edit signs, x, y, warning)
-      }
+      for x in window.x(left) + 1..window.x(left + 1) { canvas.put_wall(x, y, warning) }
     }
   }
 }
 
-fn flag_problems(edit frame: Frame, window: Window, state: App, side: Side) {
+fn flag_problems(edit frame: Frame, scene: Scene) {
+  Scene { state, side, window, .. } = scene
   for index, each in state.review.problems {
     is_flagged = each.kind.is_always_flagged or index == state.shown_problem
     if not is_flagged or each.side == side.other() { continue }
@@ -190,20 +139,6 @@ fn flag_problems(edit frame: Frame, window: Window, state: App, side: Side) {
       frame.put(window.x(spot.across()) + 2, window.y(spot.row) + 1, "!", alarm)
     }
   }
-}
-
-// From blue at the negative terminal to brown at the positive one, in the terminal's 256 colors.
-const voltage_colors: [u8; 8] = [18, 25, 30, 29, 28, 64, 94, 130]
-const no_voltage_color: u8 = 239
-
-fn plate_style(state: App, plate: PlateId?) -> Style {
-  id = plate else return Style {}
-  color = match state.review.shade(id, voltage_colors.size) {
-    some(shade) => voltage_colors[shade]
-    none => no_voltage_color
-  }
-
-  Style { color: :numbered(231), background: :numbered(color) }
 }
 
 const upward = [Direction.north_west, Direction.north_east]
@@ -228,108 +163,87 @@ fn Label.covers_any(self, left: Int, right: Int, y: Int) -> Bool {
 
 // Labels each plate in view. Every label starts in its usual place, which no other wants, and only
 // moves to one that's free. So none is ever crowded out.
-fn draw_voltages(
-  edit frame: Frame,
-  edit signs: Signs,
-  window: Window,
-  state: App,
-  side: Side,
-  warnings: Warnings,
-) {
+fn draw_labels(edit canvas: Canvas, scene: Scene) {
   var visible = Map<PlateId, List<Spot>>()
-  for spot in window.block().spots() {
-    if state.layout().plate_at(side, spot) is some(id) { visible.get_or_insert(id, []).push(spot) }
+  for spot in scene.window.block().spots() {
+    if scene.plate_at(spot) is some(id) { visible.get_or_insert(id, []).push(spot) }
   }
 
-  var labels = visible.map((id, spots) => usual_label(window, state, id, spots))
+  var labels = visible.map((id, spots) => usual_label(scene, id, spots))
   for index, id in visible.keys() {
-    if not hidden_by(labels[index], signs).is_empty() {
-      places = places_for(labels[index], window, state, id, visible[id])
-      labels[index] = clearest_place(labels[index], places, labels, window, signs)
+    if not hidden_by(labels[index], canvas).is_empty() {
+      places = places_for(labels[index].text, scene, id, visible[id])
+      labels[index] = clearest_place(labels[index], places, labels, canvas)
     }
 
     label = labels[index]
-    style = label_style(state, id, label, warnings)
-    put_label(edit frame, edit signs, window, label, style, labels)
+    put_label(edit canvas, label, label_style(scene, id, label), labels)
   }
 }
 
 // The best place is between two of the plate's own rows, and the next best is in a wall that no
 // other plate shares.
-fn usual_label(window: Window, state: App, id: PlateId, spots: [Spot]) -> Label {
-  text = if state.review.volts(id) is some(volts) { short_volts(volts) } else { "?V" }
-  inner =
-    spots.first_where(spot => plates_beside(state, id.side, spot, upward).all(other => other == id))
-  if inner is some(spot) { return Label(text, window, spot, is_below: false) }
+fn usual_label(scene: Scene, id: PlateId, spots: [Spot]) -> Label {
+  text = if scene.state.review.volts(id) is some(volts) { short_volts(volts) } else { "?V" }
+  inner = spots.first_where(spot => plates_beside(scene, spot, upward).all(other => other == id))
+  if inner is some(spot) { return Label(text, scene.window, spot, is_below: false) }
   for (is_below, directions) in [(false, upward), (true, downward)] {
-    free = spots.first_where(
-      spot => plates_beside(state, id.side, spot, directions).all(other => other is none)
-    )
-    if free is some(spot) { return Label(text, window, spot, is_below) }
+    free =
+      spots.first_where(spot => plates_beside(scene, spot, directions).all(other => other is none))
+    if free is some(spot) { return Label(text, scene.window, spot, is_below) }
   }
 
-  Label(text, window, spots[0], is_below: false)
+  Label(text, scene.window, spots[0], is_below: false)
 }
 
-// The label above and below each of its plate's spots. It can't go wholly along the top of another
+// The text above and below each of its plate's spots. It can't go wholly along the top of another
 // plate, where it would be read as that one's.
-fn places_for(label: Label, window: Window, state: App, id: PlateId, spots: [Spot]) -> List<Label> {
+fn places_for(text: Str, scene: Scene, id: PlateId, spots: [Spot]) -> List<Label> {
   below = spots.filter(spot => {
-    under = plates_beside(state, id.side, spot, downward)
+    under = plates_beside(scene, spot, downward)
     under[0] != under[1] or under[0] is none or under[0] == id
   })
 
-  spots.map(spot => Label(label.text, window, spot, is_below: false))
-    + below.map(spot => Label(label.text, window, spot, is_below: true))
+  spots.map(spot => Label(text, scene.window, spot, is_below: false))
+    + below.map(spot => Label(text, scene.window, spot, is_below: true))
 }
 
 // Moves a label to the place where it hides the fewest warnings, and touches no other label. In a
 // tie, it stays where it is.
-fn clearest_place(
-  label: Label,
-  places: [Label],
-  labels: [Label],
-  window: Window,
-  signs: Signs,
-) -> Label {
+fn clearest_place(label: Label, places: [Label], labels: [Label], canvas: Canvas) -> Label {
   free = places.filter(place => {
     (left, right, y) = (place.left(), place.right(), place.y)
-    y < window.height and not labels.any(other => other.covers_any(left - 1, right + 1, y))
+    y < canvas.frame.rows and not labels.any(other => other.covers_any(left - 1, right + 1, y))
   })
 
-  ([label] + free).min_by(place => hidden_by(place, signs).size) else panic("it isn't empty")
+  ([label] + free).min_by(place => hidden_by(place, canvas).size) else panic("it isn't empty")
 }
 
 // Draws a label, and right beside it, the shape of each warning that it hides.
-fn put_label(
-  edit frame: Frame,
-  edit signs: Signs,
-  window: Window,
-  label: Label,
-  style: Style,
-  labels: [Label],
-) {
-  hidden = hidden_by(label, signs)
-  frame.put(label.left(), label.y, label.text, style)
-  for x in label.left()..=label.right() { _ = signs.swap_remove((x, label.y)) }
+fn put_label(edit canvas: Canvas, label: Label, style: Style, labels: [Label]) {
+  hidden = hidden_by(label, canvas)
+  canvas.cover(label.left(), label.y, label.text, style)
   for (column, warning) in hidden {
     room = places_beside(label, column).first_where(((x, y)) => {
-      x < frame.columns
-        and not (signs.get((x, y)) is some(other) and other.wall != warning.wall)
+      x < canvas.frame.columns
+        and not (canvas.warning_at(x, y) is some(other) and other.wall != warning.wall)
         and not labels.any(each => each.covers_any(x, x, y))
     })
 
-    if room is some((x, y)) { put_wall(edit frame, edit signs, x, y, warning) }
+    // Below a million volts, a label lies along just two sides of its spot, so it hides at most two
+    // warnings. Nothing else takes the two places by that spot's pole. So there's room unless the
+    // frame is too narrow for even one spot.
+    if room is some((x, y)) { canvas.put_wall(x, y, warning) }
   }
 }
 
 // The warnings that a label covers, each with a column where it does, unless they still show as
 // their line leaves the label. A line may skip one column there, to turn a corner.
-fn hidden_by(label: Label, signs: Signs) -> List<(Int, Warning)> {
+fn hidden_by(label: Label, canvas: Canvas) -> List<(Int, Warning)> {
   var covered = List<(Int, Warning)>(), showing = List<Warning>()
   for y in label.y - 1..=label.y + 1 {
     for x in label.left() - 2..=label.right() + 2 {
-      warning = signs.get((x, y)) else continue
+      warning = canvas.warning_at(x, y) else continue
       if label.covers_any(x, x, y) { covered.push((x, warning)) } else { showing.push(warning) }
     }
   }
@@ -338,8 +252,8 @@ fn hidden_by(label: Label, signs: Signs) -> List<(Int, Warning)> {
   covered.filter(((_, warning)) => not showing.has(warning))
 }
 
-// Where a sign that's hidden at column `x` can go: at the label's nearer end, or else its other.
-// Each end may have the next label's sign, so the last resort is either side of the spot's pole.
+// Where a shape that's hidden at column `x` can go: at the label's nearer end, or else its other.
+// Each end may have the next label's shape, so the last resort is either side of the spot's pole.
 fn places_beside(label: Label, x: Int) -> [(Int, Int); 4] {
   (before, after, y) = (label.left() - 1, label.right() + 1, label.y)
   (middle, pole_y) = (label.middle, if label.is_below { y - 1 } else { y + 1 })
@@ -348,20 +262,15 @@ fn places_beside(label: Label, x: Int) -> [(Int, Int); 4] {
 }
 
 // A label in a wall that's a warning takes on its colors.
-fn label_style(state: App, id: PlateId, label: Label, warnings: Warnings) -> Style {
-  covered = plates_beside(
-    state,
-    id.side,
-    label.spot,
-    if label.is_below { downward } else { upward },
-  )
-    .filter_map(other => warnings.get((id, other))?.wall)
+fn label_style(scene: Scene, id: PlateId, label: Label) -> Style {
+  covered = plates_beside(scene, label.spot, if label.is_below { downward } else { upward })
+    .filter_map(other => scene.warning_between(id, other)?.wall)
     .max_by(wall => Int(wall))
-  covered?.style else Style { ..plate_style(state, id), bold: true }
+  covered?.style else Style { ..scene.plate_style(id), bold: true }
 }
 
-fn plates_beside(state: App, side: Side, spot: Spot, directions: [Direction]) -> List<PlateId?> {
-  directions.map(direction => state.layout().plate_at(side, try spot.neighbor(direction)))
+fn plates_beside(scene: Scene, spot: Spot, directions: [Direction]) -> List<PlateId?> {
+  directions.map(direction => scene.plate_at(try spot.neighbor(direction)))
 }
 
 // A voltage in the width of one brick. It loses its V first, and then its decimal places.

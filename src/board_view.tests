@@ -224,22 +224,18 @@ test "with no room to move a label, each shape that it covers is right beside it
   drawn.set_design(Design { cell_volts: 3.65 })
   state = App.new(drawn, "pack")
 
-  var rng = random.new(seed), warnings = Map<(PlateId?, PlateId?), Warning>()
-  for gap in state.review.clearances.filter(gap => gap.pair.first.side is :top) {
-    (first, second) = (gap.pair.first, gap.pair.second)
-    warning = Warning { wall: Wall.all[1 + rng.below(3)], plates: (first, second) }
-    warnings[(first, second)] = warning
-    warnings[(second, first)] = warning
-  }
+  var rng = random.new(seed), canvas = Canvas(Frame.new((40, 10)))
+  var scene = Scene.of(state, :top, Window.around(state.cursor, drawn.extent(), canvas.frame))
+  walls = state.review.clearances
+    .filter(gap => gap.pair.first.side is :top)
+    .map(gap => (gap.pair.first, gap.pair.second, Wall.all[1 + rng.below(3)]))
+  for (first, second, wall) in walls { scene.warn_between(first, second, wall) }
 
-  var frame = Frame.new((40, 10)), signs = Map<(Int, Int), Warning>()
-  window = Window.around(state.cursor, drawn.extent(), frame)
-  draw_walls(edit frame, edit signs, window, state, :top, warnings)
-  draw_voltages(edit frame, edit signs, window, state, :top, warnings)
-  board = Board.read(frame, window)
+  draw_walls(edit canvas, scene)
+  draw_labels(edit canvas, scene)
+  board = Board.read(canvas.frame, scene.window)
   board.expect_every_label(state, :top)
-  for _, warning in warnings {
-    sides = shared_sides(drawn, warning.plates.0, warning.plates.1)
-    board.expect_sign(sides, warning.wall.level + warning.wall.upright)
+  for (first, second, wall) in walls {
+    board.expect_sign(shared_sides(drawn, first, second), wall.level + wall.upright)
   }
 }

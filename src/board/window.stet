@@ -12,8 +12,7 @@ const brick_height = 2
 pub const left_margin = 3
 const top_margin = 1
 
-// `width` and `height` are the frame's, in characters.
-pub data Window { first: Spot, last: Spot, width: Int, height: Int }
+pub data Window { first: Spot, last: Spot }
 
 // Keeps the cursor near the middle, but doesn't scroll past the drawing's end.
 fn visible_range(cursor: Int, extent: Int, room: Int) -> (Int, Int) {
@@ -28,12 +27,7 @@ pub fn Window.around(cursor: Spot, extent: Spot, frame: Frame) -> Window {
   columns = (frame.columns - left_margin - half_width - 1) / brick_width
   (top, bottom) = visible_range(cursor.row, extent.row, rows)
   (left, right) = visible_range(cursor.column, extent.column, columns)
-  Window {
-    first: Spot { row: top, column: left },
-    last: Spot { row: bottom, column: right },
-    width: frame.columns,
-    height: frame.rows,
-  }
+  Window { first: Spot { row: top, column: left }, last: Spot { row: bottom, column: right } }
 }
 
 pub fn Window.block(self) -> Block { Block { from: @first, to: @last } }
