@@ -1,7 +1,11 @@
 // These read the board's characters, as someone with no colors would.
 import random
+import ./board/canvas { Wall }
+import ./board/labels { short_volts }
+import ./board/window { half_width }
 import ./design { CellVolts, Design }
-import ./layout { Layout }
+import ./grid { Direction, Spot }
+import ./layout { Layout, PlateId }
 import ./sketch {
   Doodle, at, chain_along, example_as_it_comes, is_in_overfull_short, rated, sketch, winding,
 }

@@ -12,7 +12,8 @@ pub table Wall | level: Str | upright: Str | style: Style {
   narrow_neck  | "╌"        | "╎"          | alarm
 }
 
-// A wall that isn't plain, and the plates on either side. A neck has its own plate on both.
+// A wall that isn't plain. The plates on either side tell it from other warnings of the same shape.
+// A neck has its own plate on both.
 pub data Warning { wall: Wall, plates: (PlateId, PlateId) }
 
 pub type Canvas {
