@@ -15,6 +15,7 @@ import ./svg
 
 with scenarios
 
+const example_table: [u8] = embed "../examples/spacing.csv"
 const export_command = "pack.json --export --out out"
 
 // What that writes, without --cut and with it.
@@ -59,6 +60,18 @@ fn expect_verdict_and_count_in_every_file(drawn: Layout, passes: Bool) {
 }
 
 // What an export says.
+
+test "README.md's first pack passes, and is exported" {
+  on_machine(() => {
+    write_file("examples/spacing.csv", example_table)
+    program = start("pack.json --spacing examples/spacing.csv --out tmp")
+    steps = ["vjjlllc", "vkkfhhvjjf", "vkkhpllvjjlp", "\tvkkp", "hvjjhphvkkp"]
+    press(program, steps.join(""), "PASS  12 cells: 4S3P, 14.4 V (intended 4S3P)")
+    press(program, "wo", "PASS: exported both faces and tmp/pack-report.txt")
+    expect finish(program, "q") == 0 and files_in("tmp").keys() == plain_names
+    expect run_command("pack.json --export --out tmp").exit_code == 0
+  })
+}
 
 test "o exports the drawing as it is on the screen, saved or not" {
   on_machine(() => {
