@@ -17,34 +17,31 @@
 14. A label never hides every sign of a warning that's in view, even without color.
 
 ## Other rules
+These are the ones that neither SPEC.md nor README.md gives.
+
+### Drawing
 - Rows and columns run from 1 to 999, and even rows sit half a pitch to the right. Lengths, voltages, currents and ratings have two decimal places, and a number with more is refused.
-- A plate covers whole hexagonal spots, with or without cells, less its setback all round. So plates that adjoin are apart by their two setbacks. Where corners face each other, the gap is understated a little.
-- A setback is from 0.05 mm to a quarter of the pitch. Plates that are joined take the wider setback, and keep a fixed tap: the pen's plate's, if both have one.
-- Plates are named T1, T2 … and B1, B2 … in reading order, so an edit can rename them.
-- The terminals are discovered, and not chosen. The lowest plate is 0 V.
-- A drawing also fails for the wrong number of groups, a fork in the chain, a separate part, or a plate that touches no cell.
-- Plates that cells join to a short show no voltage, and their gaps aren't judged until it's mended. A reversed cell in a group of several is also a short.
-- Separate parts each count from their own lowest plate. The gaps between them aren't judged.
-- The reversed cells are those that face against most of their chain. In a tie, either half may be named. The cells of an overfull short count toward that, though they're never named.
-- Each row of the spacing table needs a higher voltage than the last, and no smaller a gap. Nothing is interpolated between rows.
-- The table is written for nominal voltages. Spacing to the cans, the other face and the housing isn't checked.
-- Two plates are neighbors if they're on the same face, and no farther apart than one pitch or the table's widest gap. Neighbors whose voltage is above the table's last row fail.
-- Once there's a table and a single chain, a face also fails if the voltage between its lowest and highest plates is above the last row, however far apart they are. A voltage equal to the last row is covered.
-- That's one problem for each such face, unless the two are neighbors and so already listed. It names the lower-numbered plate first, and `n` goes there. These come after the neighbors' problems, top face first, and have no bar in the exported pictures.
+- A plate covers whole hexagonal spots, with or without cells, less a setback of at least 0.05 mm all round. Where corners face each other, a gap is understated a little.
+- Plates that are joined take the wider setback, and keep a fixed tap: the pen's plate's, if both have one.
 - Taps are only placed once there's a single chain. Each goes as near as it can to the first or last row that has anything in it, unless it's been fixed.
-- With a block marked, `g` only adds lugs, even if all the metal there has them.
-- A file is refused if it has just one of the peak current and the plate rating, or a lug that isn't on its plate.
+- A label only moves if a wall or dashed line that it covers wouldn't show where it leaves the label. It never moves to lie wholly along the top of another plate. A shape that's put beside a label goes at the nearer end, or else the other. If both have other shapes, it goes next to the pole of the label's spot.
+
+### The circuit
+- The terminals are discovered, and not chosen. The lowest plate of each separate part is 0 V, and plates that cells join to a short have no voltage. A gap isn't judged beside such a plate, or between separate parts.
+- A drawing also fails for a fork in the chain, a separate part, or a plate that touches no cell.
+- The reversed cells are those that face against most of their chain, counting the cells of any overfull short. In a tie, either half may be named. A reversed cell in a group of several is also a short.
+
+### Spacing
+- Each row of the table needs a higher voltage than the last, and no smaller a gap. Nothing is interpolated between rows.
+- Each pair of neighbors whose voltage is above the last row is a problem. Once there's a table and a single chain, so are a face's lowest and highest plates, unless they're already listed as neighbors. Those problems come after the neighbors', top face first, and have no bar in the exported pictures. Each names the lower-numbered plate first, and `n` goes there.
+
+### Current
 - Current is judged even if the chain has the wrong number of groups, or there are unconnected cells or stray plates. A cell with a bare end is in no group, and carries nothing. A plate outside the chain has no neck, and a lug on it is a problem.
 - Problems of current are listed as terminals with no lug, then plates with a stray lug, each in the order of their names, and then necks, most loaded first. For a terminal with no lug, `n` goes to its first spot.
 - A needed width is worked out from the exact current, and not from the rounded one that's shown.
-- A label only moves if a wall or dashed line that it covers wouldn't show where it leaves the label. It never moves to lie wholly along the top of another plate. A shape that's put beside a label goes at the nearer end, or else the other. If both have other shapes, it goes next to the pole of the label's spot.
-- The screen shows the bottom face as if seen through from above. Its export is seen from below, and so is mirrored.
-- A failing drawing can be exported, and every file says FAIL.
-- An export replaces the last one of that name, including its cutting files, even if it writes none itself.
+
+### Files
 - With `--cut`, the message after an export ends in `, with cutting files`. A face with no plates gets an empty sheet.
-- Exports to one folder take turns, and one gives up after waiting for a minute. Once it has its turn, it removes every old file of its name that it can, and only writes if all five are gone.
-- An export that can't start leaves the last one alone. Only its exit code and message say that those files are old.
-- If the `--spacing` file has one of the five names that this layout's export can write, in any folder, the program says to rename it, exits with 2 and touches no file, with or without `--export` or `--cut`. The name is compared exactly as it's given, so a link of another name isn't caught.
-- Links out of the current folder are refused, and the program gets no wider access. A layout, table or export folder that's elsewhere has to be named by its real path.
+- Exports to one folder take turns, and one gives up after waiting for a minute. Once it has its turn, it removes every old file of its name that it can, even if one can't be removed.
 - After a save fails, the drawing counts as unsaved until one succeeds, even if the edits are undone.
-- After Ctrl-C or one of the four signals that README.md names, unsaved changes go to NAME-unsaved-N.json, in the export folder, or in ~/layout_board-unsaved if that fails. So does a save, if someone else has changed the file. After a signal, keys that are still waiting are dropped.
+- After a signal, keys that are still waiting are dropped.
